@@ -1,0 +1,19 @@
+# Notes
+
+## Open questions about the spec
+- **What is the limit on misses a limit on?** It could be the share of carriers that are missed, or the expected number of them. There's an option for each, and a layout has to meet all that are given. Both are averages over the whole batch, and not promises about each sample.
+- **What are the error rates at a pool size that wasn't measured?** Leftovers make such pools. They take the rates of the next larger size in the file, which errs on the safe side if dilution only makes the test worse. No pool is larger than the largest size in the file.
+- **Does a second carrier make a pool easier to detect?** The spec gives rates by pool size alone, so here it doesn't.
+- **Which layouts are candidates?** There are too many nested layouts to try them all. Those with three rounds may have any two pool sizes. In those with more, each size has to divide the one before.
+
+## Rules that must always hold
+1. Every sample is in the layout, including leftovers that make a smaller pool.
+2. No sample is needed more often than its material allows, even if every test is positive.
+3. The chosen layout meets my limit on misses, and no candidate that meets it has fewer expected tests. If any candidate meets it, I get a layout.
+4. The figures are exactly what I should expect if I follow the sheet. Nothing is rounded until it's printed.
+5. No pool is larger than the largest that I have error rates for.
+
+## Other rules
+- Of two acceptable layouts with the same expected tests, the one with fewer misses wins. If those tie too, the first in the order that `--all` prints wins.
+- If a leftover pool is no larger than the next round's pools, it skips that round's size, so the same mixture is never tested twice. A leftover of one sample is tested alone, once.
+- A leftover grid keeps the full grid's width, and is filled row by row. Leftovers that fit in one row make a simple pool.
