@@ -1,0 +1,91 @@
+// Decimal numbers of any length. The inputs are decimals, and expected values only add, subtract
+// and multiply them, so nothing has to be rounded until it's printed.
+import big { Integer }
+import system
+
+// The number `units` / 10^`places`. One number has many forms, such as 0.5 and 0.50, so use
+// `is_at_most` and `equals` in place of `==`.
+pub type Exact { units: Integer, places: Size }
+
+pub fn whole(number: Int) -> Exact { Exact { units: Integer.from_int(number), places: 0 } }
+
+// Reads digits with an optional point, such as 12, 0.25 or .5.
+pub fn parse(text: Str) -> Exact? {
+  (before_point, after_point) = text.cut('.')
+  var fraction = after_point else ""
+  if before_point.is_empty() and fraction.is_empty() { return none }
+
+  // Trailing zeros would only make every product longer.
+  while fraction.strip_suffix("0") is some(shorter) { fraction = shorter }
+  digits = try big.Nat.parse_decimal("0{before_point}{fraction}", system.no_limit)
+  Exact { units: digits.to_integer(), places: fraction.size }
+}
+
+fn power_of_ten(exponent: Size) -> Integer { Integer.from_int(10).pow(exponent) }
+
+fn Exact.units_at(self, places: Size) -> Integer {
+  require places >= @places
+
+  if places == @places { @units } else { @units.mul(power_of_ten(places - @places)) }
+}
+
+pub fn Exact.plus(self, other: Exact) -> Exact {
+  places = max(@places, other.places)
+  Exact { units: @units_at(places).add(other.units_at(places)), places }
+}
+
+pub fn Exact.minus(self, other: Exact) -> Exact {
+  places = max(@places, other.places)
+  Exact { units: @units_at(places).sub(other.units_at(places)), places }
+}
+
+pub fn Exact.times(self, other: Exact) -> Exact {
+  Exact { units: @units.mul(other.units), places: @places + other.places }
+}
+
+pub fn Exact.times_int(self, factor: Int) -> Exact {
+  Exact { units: @units.mul_int(factor), places: @places }
+}
+
+pub fn Exact.pow(self, exponent: Size) -> Exact {
+  Exact { units: @units.pow(exponent), places: @places * exponent }
+}
+
+pub fn Exact.hundredth(self) -> Exact { Exact { units: @units, places: @places + 2 } }
+
+// The chance that something doesn't happen, if this is the chance that it does.
+pub fn Exact.complement(self) -> Exact { whole(1).minus(self) }
+
+pub fn Exact.is_at_most(self, other: Exact) -> Bool {
+  places = max(@places, other.places)
+  @units_at(places).compare(other.units_at(places)) <= 0
+}
+
+pub fn Exact.equals(self, other: Exact) -> Bool { @is_at_most(other) and other.is_at_most(self) }
+
+// Rounds the quotient to the nearest number with that many places, and a half away from zero.
+// Returns none if the divisor is zero.
+pub fn Exact.divided_by(self, divisor: Exact, places: Size) -> Exact? {
+  numerator = @units.mul(power_of_ten(divisor.places + places))
+  denominator = divisor.units.mul(power_of_ten(@places))
+  Exact { units: try numerator.div_rounded(denominator, :half_up), places }
+}
+
+// Writes the number with exactly that many places, rounding a half away from zero.
+pub fn Exact.to_fixed(self, places: Size) -> Text {
+  rounded = @divided_by(whole(1), places) else panic("1 isn't zero")
+  sign = if rounded.units.negative { "-" } else { "" }
+  digits = rounded.units.magnitude.decimal().pad_start(places + 1, '0')
+  point = digits.size - places
+  if places == 0 { "{sign}{digits}" } else { "{sign}{digits[..point]}.{digits[point..]}" }
+}
+
+pub Exact is Shown {
+  // Writes every digit, without trailing zeros.
+  fn text(self) -> Text {
+    var text = @to_fixed(@places)
+    if @places == 0 { return text }
+    while text.ends_with("0") { _ = text.pop() }
+    text.trim_suffix(".")
+  }
+}
