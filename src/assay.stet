@@ -1,0 +1,50 @@
+// The test's error rates at each pool size, which is how dilution comes into the figures.
+import csv
+import ./probability { Probability }
+
+// A number of samples.
+pub type Count = Size where it >= 1, "must be at least 1"
+
+// The rates for pools of this size, and for smaller ones down to the row before.
+pub data Rates {
+  pool_size: Count,
+  false_negative: Probability,  // the chance that a pool with a carrier tests negative
+  false_positive: Probability,  // the chance that a pool with no carrier tests positive
+}
+
+Rates is csv.Csv
+
+// The rows are in order of pool size.
+pub type Assay { rows: List<Rates> } where rows.size > 0
+
+pub type Problem = no_rows | repeated_size(Count)
+
+pub Problem is Shown {
+  fn text(self) -> Text {
+    match self {
+      :no_rows => "there are no error rates in it"
+      :repeated_size(size) => "pool size {size} is listed twice"
+    }
+  }
+}
+
+// Reads CSV that has a column for each field of Rates. The rows may be in any order.
+pub fn parse(text: Str) -> Assay {
+  var rows = csv.decode<Rates>(text, ',', csv.RecordOptions { trim_cells: true })
+  rows.sort_by(row => row.pool_size)
+  if rows.is_empty() { fail Problem.no_rows }
+  for i in 1..rows.size {
+    if rows[i - 1].pool_size == rows[i].pool_size { fail Problem.repeated_size(rows[i].pool_size) }
+  }
+
+  Assay { rows }
+}
+
+pub fn Assay.largest_pool(self) -> Count { @rows[@rows.size - 1].pool_size }
+
+// A size that wasn't measured takes the rates of the next larger one.
+pub fn Assay.rates_at(self, pool_size: Count) -> read Rates {
+  require pool_size <= @largest_pool()
+
+  @rows[@rows.partition_point(row => row.pool_size < pool_size)]
+}

@@ -1,0 +1,25 @@
+const header = "pool_size,false_negative,false_positive\n"
+
+test "a size that isn't listed takes the rates of the next larger one" {
+  assay = parse("{header}8,5%,0.002\n1,1%,0.001\n4,2%,0.003\n")
+  expect assay.largest_pool() == 8
+  expect assay.rates_at(1).false_negative.text() == "1%"
+  expect assay.rates_at(each(2..=4)).false_negative.text() == "2%"
+  expect assay.rates_at(each(5..=8)).false_negative.text() == "5%"
+  expect assay.rates_at(8).false_positive.text() == "0.2%"
+}
+
+test "columns are found by name, as a spreadsheet or a person writes them" {
+  text = "\u{feff}false_positive, pool_size, false_negative, note\r\n1%, 6, 2%, from May\r\n"
+  rates = parse(text).rates_at(1)
+  expect (rates.false_negative.text(), rates.false_positive.text()) == ("2%", "1%")
+}
+
+test "rates that are missing or ambiguous are refused" {
+  expect parse(header) fails Problem.no_rows
+  expect parse("{header}4,1%,1%\n2,0,0\n4,2%,1%\n") fails Problem.repeated_size(4)
+  expect parse("{header}0,1%,1%\n") fails csv.RecordError { column: "pool_size", line: 2, .. }
+  expect parse("{header}1,5,1%\n") fails csv.RecordError { column: "false_negative", line: 2, .. }
+  expect parse("{header}1,1%,\n") fails csv.RecordError { column: "false_positive", line: 2, .. }
+  expect parse("pool_size,false_negative\n1,1%\n") fails csv.RecordError { .. }
+}
