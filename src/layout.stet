@@ -1,0 +1,20 @@
+// The ways to pool a batch of samples.
+import ./assay { Count }
+
+pub type Layout =
+  // The pool size in each round, largest first. Only a positive pool goes on to the next round, and
+  // after the last its samples are tested alone. With no sizes, every sample is tested alone.
+  | pools(sizes: List<Count>)
+
+// How many portions a sample gives if every test is positive.
+pub fn Layout.portions(self) -> Int {
+  match self {
+    :pools(sizes) => sizes.size + 1
+  }
+}
+
+// The sizes that a positive pool is split into, round by round. A leftover pool skips those that
+// wouldn't split it.
+pub fn splits_of(pool_size: Count, later_sizes: [Count]) -> List<Count> {
+  later_sizes.filter(size => size < pool_size)
+}

@@ -1,0 +1,37 @@
+fn outline(layout: Layout, samples: Count) -> List<Text> {
+  steps_for(layout, samples).map(step => {
+    trigger = match step.trigger {
+      :always => ""
+      :positive(tube) => " if {tube}"
+    }
+
+    action: Text = if step.action is :mix(tube) { tube } else { "alone" }
+    "{step.round}: {action} {step.samples}{trigger}"
+  })
+}
+
+test "with no pools, every sample is tested alone" {
+  expect outline(:pools([]), 3) == ["1: alone [1, 2, 3]"]
+}
+
+test "leftovers make a smaller pool" {
+  expect outline(:pools([3]), 5)
+    == ["1: P1 [1, 2, 3]", "2: alone [1, 2, 3] if P1", "1: P2 [4, 5]", "2: alone [4, 5] if P2"]
+}
+
+test "a single leftover is tested only once" {
+  expect outline(:pools([2]), 3) == ["1: P1 [1, 2]", "2: alone [1, 2] if P1", "1: alone [3]"]
+}
+
+test "a positive pool is split, but a leftover isn't mixed again at the same size" {
+  expect outline(:pools([5, 2]), 7) == [
+    "1: P1 [1, 2, 3, 4, 5]",
+    "2: P1.1 [1, 2] if P1",
+    "3: alone [1, 2] if P1.1",
+    "2: P1.2 [3, 4] if P1",
+    "3: alone [3, 4] if P1.2",
+    "2: alone [5] if P1",
+    "1: P2 [6, 7]",
+    "2: alone [6, 7] if P2",
+  ]
+}
