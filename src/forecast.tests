@@ -1,0 +1,119 @@
+import ./assay { Count }
+import ./exact { Exact, whole }
+import ./helpers { batch_of }
+import ./sheet { Step, Trigger }
+
+// Every size has its own rates, so that a formula can't use the wrong size unnoticed.
+const uneven_rates = """
+  1,0.01,0.02
+  2,0.05,0.03
+  3,0.11,0.07
+  4,0.17,0.04
+  5,0.23,0.13
+  6,0.29,0.06
+  7,0.31,0.19
+  """
+
+// One way that things may have turned out so far, and its chance.
+data Outcome { chance: Exact, positive_tubes: List<Text> }
+
+fn is_due(trigger: Trigger, outcome: Outcome) -> Bool {
+  match trigger {
+    :always => true
+    :positive(tube) => outcome.positive_tubes.has(tube)
+  }
+}
+
+fn chance_of_positive(batch: Batch, samples: [Int], carriers: [Int]) -> Exact {
+  rates = batch.assay.rates_at(samples.size)
+  if samples.any(sample => carriers.has(sample)) {
+    rates.false_negative.value.complement()
+  } else {
+    rates.false_positive.value
+  }
+}
+
+// Follows the steps as a technician would, for these carriers and every result of every test.
+fn follow(steps: [Step], batch: Batch, carriers: [Int]) -> Forecast {
+  var tests = whole(0), missed = whole(carriers.size), false_alarms = whole(0)
+  var outcomes: List<Outcome> = [Outcome { chance: whole(1), positive_tubes: [] }]
+  for step in steps {
+    match step.action {
+      :mix(tube) => {
+        positive = chance_of_positive(batch, step.samples, carriers)
+        var branches = List<Outcome>()
+        for edit outcome in outcomes {
+          if not is_due(step.trigger, outcome) { continue }
+          tests = tests.plus(outcome.chance)
+          var branch = Outcome { ..outcome, chance: outcome.chance.times(positive) }
+          branch.positive_tubes.push(tube)
+          branches.push(branch)
+          outcome.chance = outcome.chance.times(positive.complement())
+        }
+
+        outcomes.append(branches)
+      }
+      :each_alone => for sample in step.samples {
+        var tested = whole(0)
+        for outcome in outcomes {
+          if is_due(step.trigger, outcome) { tested = tested.plus(outcome.chance) }
+        }
+
+        called = tested.times(chance_of_positive(batch, [sample], carriers))
+        tests = tests.plus(tested)
+        if carriers.has(sample) {
+          missed = missed.minus(called)
+        } else {
+          false_alarms = false_alarms.plus(called)
+        }
+      }
+    }
+  }
+
+  Forecast { tests, missed, false_alarms }
+}
+
+// Averages `follow` over every set of samples that could be the carriers.
+fn by_enumeration(layout: Layout, batch: Batch) -> Forecast {
+  steps = sheet.steps_for(layout, batch.samples)
+  frequency = batch.frequency.value
+  var tests = whole(0), missed = whole(0), false_alarms = whole(0)
+  for bits in 0..(1 << batch.samples) {
+    carriers = List.filled_by(batch.samples, i => i + 1).filter(n => ((bits >> (n - 1)) & 1) == 1)
+    clear = batch.samples - carriers.size
+    chance = frequency.pow(carriers.size).times(frequency.complement().pow(clear))
+    given = follow(steps, batch, carriers)
+    tests = tests.plus(chance.times(given.tests))
+    missed = missed.plus(chance.times(given.missed))
+    false_alarms = false_alarms.plus(chance.times(given.false_alarms))
+  }
+
+  Forecast { tests, missed, false_alarms }
+}
+
+fn digits(forecast: Forecast) -> Text {
+  "{forecast.tests} tests, {forecast.missed} missed, {forecast.false_alarms} false alarms"
+}
+
+fn expect_sheet_agrees(layout: Layout, batch: Batch) {
+  expect digits(forecast_for(layout, batch)) == digits(by_enumeration(layout, batch))
+}
+
+test "every way to nest up to seven samples agrees, digit for digit, with following its sheet" {
+  set_time_limit(120s)
+  samples = each(1..=7)
+  chosen = each(0..64)
+  sizes = List.filled_by(6, i => Count(7 - i)).filter(size => ((chosen >> (size - 2)) & 1) == 1)
+  expect_sheet_agrees(:pools(sizes), batch_of(samples, "0.15", uneven_rates))
+}
+
+test "pools agree with their sheet when a chance is 0 or 1" {
+  rates = "1,0.1,0.2\n4,{each(0, 1)},{each(0, 1)}"
+  expect_sheet_agrees(:pools([4, 2]), batch_of(5, each("0", "0.3", "1"), rates))
+}
+
+test "a perfect test gives Dorfman's figure for pools of 11 at 1%" {
+  // 100 * (1 + 11 * (1 - 0.99^11)) tests, or 0.1956 for each sample.
+  expect digits(forecast_for(:pools([11]), batch_of(1100, "1%", "11,0,0")))
+    == "215.12792031541191037911 tests, 0 missed, 0 false alarms"
+}
