@@ -15,12 +15,20 @@ const uneven_rates = """
   """
 
 // One way that things may have turned out so far, and its chance.
-data Outcome { chance: Exact, positive_tubes: List<Text> }
+data Outcome { chance: Exact, positive_tubes: List<Tube> }
+data Tube { name: Text, samples: List<Int> }
 
-fn is_due(trigger: Trigger, outcome: Outcome) -> Bool {
+fn is_due(trigger: Trigger, sample: Int, outcome: Outcome) -> Bool {
   match trigger {
     :always => true
-    :positive(tube) => outcome.positive_tubes.has(tube)
+    :positive(tube) => outcome.positive_tubes.any(positive => positive.name == tube)
+    :pointed_to(grid) => {
+      rows = outcome.positive_tubes.filter(tube => tube.name.starts_with("{grid}.R"))
+      columns = outcome.positive_tubes.filter(tube => tube.name.starts_with("{grid}.C"))
+      in_row = rows.any(tube => tube.samples.has(sample))
+      in_column = columns.any(tube => tube.samples.has(sample))
+      if rows.is_empty() or columns.is_empty() { in_row or in_column } else { in_row and in_column }
+    }
   }
 }
 
@@ -43,10 +51,10 @@ fn follow(steps: [Step], batch: Batch, carriers: [Int]) -> Forecast {
         positive = chance_of_positive(batch, step.samples, carriers)
         var branches = List<Outcome>()
         for edit outcome in outcomes {
-          if not is_due(step.trigger, outcome) { continue }
+          if not is_due(step.trigger, step.samples[0], outcome) { continue }
           tests = tests.plus(outcome.chance)
           var branch = Outcome { ..outcome, chance: outcome.chance.times(positive) }
-          branch.positive_tubes.push(tube)
+          branch.positive_tubes.push(Tube { name: tube, samples: step.samples })
           branches.push(branch)
           outcome.chance = outcome.chance.times(positive.complement())
         }
@@ -56,7 +64,7 @@ fn follow(steps: [Step], batch: Batch, carriers: [Int]) -> Forecast {
       :each_alone => for sample in step.samples {
         var tested = whole(0)
         for outcome in outcomes {
-          if is_due(step.trigger, outcome) { tested = tested.plus(outcome.chance) }
+          if is_due(step.trigger, sample, outcome) { tested = tested.plus(outcome.chance) }
         }
 
         called = tested.times(chance_of_positive(batch, [sample], carriers))
@@ -116,4 +124,24 @@ test "a perfect test gives Dorfman's figure for pools of 11 at 1%" {
   // 100 * (1 + 11 * (1 - 0.99^11)) tests, or 0.1956 for each sample.
   expect digits(forecast_for(:pools([11]), batch_of(1100, "1%", "11,0,0")))
     == "215.12792031541191037911 tests, 0 missed, 0 false alarms"
+}
+
+test "every grid of up to eight samples agrees, digit for digit, with following its sheet" {
+  set_time_limit(120s)
+  layout = Layout.grid(each(2..=4), each(2..=4))
+  expect_sheet_agrees(layout, batch_of(each(1..=8), "0.15", uneven_rates))
+}
+
+test "grids agree with their sheet when a chance is 0 or 1" {
+  rates = "1,0.1,0.2\n3,{each(0, 1)},{each(0, 1)}"
+  expect_sheet_agrees(:grid(2, 3), batch_of(5, each("0", "0.3", "1"), rates))
+}
+
+test "a perfect test gives the textbook figure for a grid of 10 by 10" {
+  // A sample is retested if it's a carrier, or if its row and its column each have another.
+  clear = helpers.probability("0.98").value
+  elsewhere = clear.pow(9).complement()
+  retested = clear.complement().plus(clear.times(elsewhere.pow(2)))
+  expect digits(forecast_for(:grid(10, 10), batch_of(300, "2%", "10,0,0")))
+    == "{whole(60).plus(retested.times_int(300))} tests, 0 missed, 0 false alarms"
 }

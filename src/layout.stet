@@ -1,15 +1,20 @@
 // The ways to pool a batch of samples.
 import ./assay { Count }
 
+pub type Side = Size where it >= 2
+
 pub type Layout =
   // The pool size in each round, largest first. Only a positive pool goes on to the next round, and
   // after the last its samples are tested alone. With no sizes, every sample is tested alone.
   | pools(sizes: List<Count>)
+  // Each row and each column is a pool. The samples that they point to are tested alone.
+  | grid(rows: Side, columns: Side)
 
 // How many portions a sample gives if every test is positive.
 pub fn Layout.portions(self) -> Int {
   match self {
     :pools(sizes) => sizes.size + 1
+    :grid(_, _) => 3
   }
 }
 

@@ -1,9 +1,14 @@
 // Turns a layout into the steps that the technician follows. Samples are numbered from 1.
 import ./assay { Count }
-import ./layout { Layout, splits_of }
+import ./layout { Layout, Side, splits_of }
 
 // When a step is carried out.
-pub type Trigger = always | positive(tube: Text)
+pub type Trigger =
+  | always
+  | positive(tube: Text)
+  // For the samples whose row and column in this grid are both positive. If only rows are positive,
+  // or only columns, a test has erred, and it's for every sample in those.
+  | pointed_to(grid: Text)
 
 // A sample is called a carrier only if it's tested alone, and that test is positive.
 pub type Action = mix(tube: Text) | each_alone
@@ -15,6 +20,7 @@ pub data Step { round: Int, trigger: Trigger, action: Action, samples: List<Int>
 pub fn steps_for(layout: Layout, samples: Count) -> List<Step> {
   match layout {
     :pools(sizes) => pool_steps(1, samples + 1, sizes, 1, :always)
+    :grid(rows, columns) => grids_steps(samples + 1, rows, columns)
   }
 }
 
@@ -42,6 +48,47 @@ fn pool_steps(first: Int, end: Int, sizes: [Count], round: Int, trigger: Trigger
   }
 
   steps
+}
+
+// Fills one grid after another with the samples in `1..end`.
+fn grids_steps(end: Int, rows: Side, columns: Side) -> List<Step> {
+  var steps = List<Step>(), start = 1, position = 1
+  while start < end {
+    size = min(rows * columns, end - start)
+    if size <= columns {
+      // These leftovers don't reach a second row, so there are no columns to pool.
+      steps.append(pool_steps(start, start + size, [columns], 1, :always))
+    } else {
+      steps.append(grid_steps("G{position}", start, start + size, columns))
+    }
+
+    start += size
+    position += 1
+  }
+
+  steps
+}
+
+// Fills a grid row by row with the samples in `first..end`.
+fn grid_steps(grid: Str, first: Int, end: Int, columns: Side) -> List<Step> {
+  samples = numbers(first, end)
+  var steps = List<Step>()
+  for row in 0..(end - first).ceil_div(columns) {
+    in_row = samples.filter(sample => (sample - first) / columns == row)
+    steps.push(first_round("{grid}.R{row + 1}", in_row))
+  }
+
+  for column in 0..columns {
+    in_column = samples.filter(sample => (sample - first) % columns == column)
+    steps.push(first_round("{grid}.C{column + 1}", in_column))
+  }
+
+  steps.push(Step { round: 2, trigger: :pointed_to(grid), action: :each_alone, samples })
+  steps
+}
+
+fn first_round(tube: Str, take samples: List<Int>) -> Step {
+  Step { round: 1, trigger: :always, action: :mix(tube), samples }
 }
 
 fn numbers(first: Int, end: Int) -> List<Int> { List.filled_by(end - first, i => first + i) }

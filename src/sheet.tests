@@ -3,6 +3,7 @@ fn outline(layout: Layout, samples: Count) -> List<Text> {
     trigger = match step.trigger {
       :always => ""
       :positive(tube) => " if {tube}"
+      :pointed_to(grid) => " as {grid} shows"
     }
 
     action: Text = if step.action is :mix(tube) { tube } else { "alone" }
@@ -34,4 +35,26 @@ test "a positive pool is split, but a leftover isn't mixed again at the same siz
     "1: P2 [6, 7]",
     "2: alone [6, 7] if P2",
   ]
+}
+
+test "leftovers make a smaller grid" {
+  expect outline(:grid(2, 3), 11) == [
+    "1: G1.R1 [1, 2, 3]",
+    "1: G1.R2 [4, 5, 6]",
+    "1: G1.C1 [1, 4]",
+    "1: G1.C2 [2, 5]",
+    "1: G1.C3 [3, 6]",
+    "2: alone [1, 2, 3, 4, 5, 6] as G1 shows",
+    "1: G2.R1 [7, 8, 9]",
+    "1: G2.R2 [10, 11]",
+    "1: G2.C1 [7, 10]",
+    "1: G2.C2 [8, 11]",
+    "1: G2.C3 [9]",
+    "2: alone [7, 8, 9, 10, 11] as G2 shows",
+  ]
+}
+
+test "leftovers that fit in one row make a simple pool" {
+  expect outline(:grid(2, 3), 9)[6..] == ["1: P1 [7, 8, 9]", "2: alone [7, 8, 9] if P1"]
+  expect outline(:grid(2, 3), 7)[6..] == ["1: alone [7]"]
 }
