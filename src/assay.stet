@@ -3,7 +3,7 @@ import csv
 import ./probability { Probability }
 
 // A number of samples.
-pub type Count = Size where it >= 1, "must be at least 1"
+pub type Count = Int where 1 <= it <= Size.max_items()
 
 // The rates for pools of this size, and for smaller ones down to the row before.
 pub data Rates {

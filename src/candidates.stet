@@ -8,7 +8,7 @@ pub type Kind = individual | simple | nested | grid
 
 // The layouts of this kind that need no more than `portions` from any sample, and no pool that's
 // larger than the batch or than the error rates go.
-pub fn candidates(kind: Kind, batch: Batch, portions: Size) -> List<Layout> {
+pub fn candidates(kind: Kind, batch: Batch, portions: Int) -> List<Layout> {
   largest = min(batch.assay.largest_pool(), batch.samples)
   layouts: List<Layout> = match kind {
     :individual => [:pools([])]

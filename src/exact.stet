@@ -89,3 +89,9 @@ pub Exact is Shown {
     text.trim_suffix(".")
   }
 }
+
+pub Exact is FromText {
+  misfit = "must be a number that isn't negative, such as 0.5"
+
+  fn read(text: Str) -> Exact? { parse(text) }
+}

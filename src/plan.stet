@@ -7,7 +7,7 @@ import ./layout { Layout }
 
 pub data Request {
   batch: Batch,
-  portions: Size,     // how many tests each sample has material for
+  portions: Int,      // how many tests each sample has material for
   max_missed: Exact,  // the most carriers that an acceptable layout may be expected to miss
 }
 

@@ -1,0 +1,16 @@
+// How far each sample's material goes.
+
+// An amount of material, in whatever unit the technician uses.
+pub type Units = Decimal(6)
+pub type Amount = Units where it > 0, "must be more than 0"
+
+// How many whole portions there are in the material.
+pub fn portions_in(material: Amount, portion: Amount) -> Int {
+  claim result * portion.units <= material.units < (result + 1) * portion.units
+
+  material.units / portion.units
+}
+
+expect portions_in(0.3, 0.1) == 3
+expect portions_in(119.999, 40) == 2
+expect portions_in(1, 2) == 0
