@@ -7,8 +7,10 @@ import ./batch { Batch }
 import ./comparison
 import ./exact { Exact }
 import ./material { Amount }
+import ./pipetting
 import ./plan { Plan, Request }
 import ./probability { Probability }
+import ./sheet
 
 // Compares simple, nested and grid pooling, and prints a pipetting sheet for the layout with the
 // fewest expected tests that meets the limit on misses.
@@ -63,7 +65,11 @@ fn request_for(options: Options, take assay: Assay) -> Request {
 
 fn report_for(options: Options, request: Request, plan: Plan) -> Text {
   var sections: List<Text> = [comparison.introduction(request), comparison.table_of(request, plan)]
-  if plan.chosen is some(chosen) { sections.push(comparison.summary(chosen, options.exact)) }
+  if plan.chosen is some(chosen) {
+    sections.push(comparison.summary(chosen, options.exact))
+    sections.push(pipetting.sheet_text(sheet.steps_for(chosen.layout, request.batch.samples)))
+  }
+
   sections.join("\n")
 }
 

@@ -130,3 +130,55 @@ test "a bad file of rates is refused, with the place" with scenarios {
         + "such as 0.02, or a percentage, such as 2%, on line 3"
   })
 }
+
+// How often each sample is named in the printed sheet, in rows that have this text.
+fn mentions(output: Str, text: Str) -> Map<Int, Int> {
+  var counts = Map<Int, Int>()
+  for line in output.lines() {
+    if not ["  always", "  if ", "  by "].any(start => line.starts_with(start)) { continue }
+    if not line.contains(text) { continue }
+    cell = line.split_text("  ").last() else panic("a row has cells")
+    for item in cell.split(',') {
+      (first, last) = item.trim().cut('-')
+      from = first.to_int() else panic("that's a sample")
+      to = (last else first).to_int() else panic("that's a sample")
+      for sample in from..=to { counts.increment(sample) }
+    }
+  }
+
+  counts
+}
+
+type Samples = Int where 1 <= it <= 150
+type Material = Int where 1 <= it <= 5
+type PerMille = Int where 0 <= it <= 150
+
+test "the printed sheet has every sample, and never more often than its material allows" (
+  samples: Samples,
+  frequency: PerMille,
+  material: Material,
+) with scenarios {
+  with_tool(() => {
+    options = "--samples {samples} --frequency 0.{frequency.zero_pad(3)} --material {material}"
+    output = run_command("{options} --rates rates.csv --max-miss-rate 10%").stdout
+    (all, at_first, alone) =
+      (mentions(output, ""), mentions(output, "always"), mentions(output, "alone"))
+    expect all.size == samples
+    for sample in 1..=samples {
+      expect at_first.has(sample)
+      expect alone.get(sample) == 1
+      expect all[sample] <= material
+    }
+  })
+}
+
+test "a grid is chosen when the cheaper nested pools miss too many" with scenarios {
+  with_tool(() => {
+    options = "--samples 100 --frequency 5% --rates rates.csv --material 3 --max-miss-rate"
+    expect run_command("{options} 10%").stdout.contains("Chosen: nested pools of 20 > 4\n")
+    output = run_command("{options} 6%").stdout
+    expect output.contains("Chosen: grids of 10 x 10\n")
+    counts = mentions(output, "")
+    expect counts.size == 100 and every sample in 1..=100 { counts.get(sample) == 3 }
+  })
+}

@@ -1,0 +1,60 @@
+// Words a layout's steps as the sheet that goes to the bench.
+import unicode
+import ./sheet { Step, Trigger }
+
+const instructions = """
+  Pipetting sheet
+    Take one portion of each sample listed, from the sample itself and never from a pool.
+    A sample is a carrier only if it's tested alone and that test is positive.
+
+  """
+
+const grid_rule = """
+  In each grid, retest just the samples whose row (R) and column (C) are both positive.
+  If a grid has positive rows but no positive column, retest all of those rows' samples.
+  If it has positive columns but no positive row, retest all of those columns' samples.
+  """
+
+pub fn sheet_text(steps: [Step]) -> Text {
+  var sections: List<Text> = [instructions]
+  in_order = steps.sorted_by(step => step.round)
+  for round in in_order.chunks_by(step => step.round) { sections.push(round_text(round)) }
+  sections.join("\n")
+}
+
+fn round_text(steps: [Step]) -> Text {
+  var lines: List<Text> = ["Round {steps[0].round}"]
+  if steps.any(step => step.trigger is :pointed_to(_)) {
+    for line in grid_rule.lines() { lines.push(line) }
+  }
+
+  var rows: List<List<Text>> = [["When", "Test", "Samples"]]
+  for step in steps {
+    rows.push([when(step.trigger), what(step), samples_text(step.samples)])
+  }
+
+  for line in unicode.format_table(rows, []).lines() { lines.push(line) }
+  lines.join("\n  ") + "\n"
+}
+
+fn when(trigger: Trigger) -> Text {
+  match trigger {
+    :always => "always"
+    :positive(tube) => "if {tube} is positive"
+    :pointed_to(grid) => "by the rule on {grid}"
+  }
+}
+
+fn what(step: Step) -> Text {
+  match step.action {
+    :mix(tube) => "pool {tube}"
+    :each_alone => if step.samples.size == 1 { "alone" } else { "each alone" }
+  }
+}
+
+// Writes consecutive samples as a range, and others one by one.
+fn samples_text(samples: [Int]) -> Text {
+  is_range = samples.size > 1 and every i in 1..samples.size { samples[i] == samples[i - 1] + 1 }
+  if is_range { return "{samples[0]}-{samples[samples.size - 1]}" }
+  samples.map(sample => "{sample}").join(", ")
+}
