@@ -1,6 +1,7 @@
 // Words the comparison of the layouts, and the figures of the one that's chosen.
 import unicode
 import ./batch { Batch }
+import ./candidates { Kind }
 import ./exact { Exact, whole }
 import ./layout { Layout }
 import ./plan { Plan, Rated, Request }
@@ -27,12 +28,19 @@ pub fn introduction(request: Request) -> Text {
     """
 }
 
-// A table of the best layout of each kind.
-pub fn table_of(request: Request, plan: Plan) -> Text {
+// A table of every candidate if `shows_all`, and otherwise of the best of each kind.
+pub fn table_of(request: Request, plan: Plan, shows_all: Bool) -> Text {
   var rows: List<List<Text>> = [
     ["Layout", "Portions", "Tests", "Missed", "Miss rate", "False alarms", "Alarm rate"],
   ]
-  for finalist in plan.finalists { rows.push(row_for(finalist, request, plan)) }
+  if shows_all {
+    for layout in Kind.all.flat_map(kind => request.candidates(kind)) {
+      rows.push(row_for(request.rate(layout), request, plan))
+    }
+  } else {
+    for finalist in plan.finalists { rows.push(row_for(finalist, request, plan)) }
+  }
+
   unicode.format_table(rows, [:left, :right, :right, :right, :right, :right, :right])
     + left_out(request)
 }

@@ -22,6 +22,7 @@ data Options {
   portion: Amount = 1,          // how much of a sample one test takes, in that unit
   max_miss_rate: Probability?,  // the largest acceptable share of carriers missed, as 0.05 or 5%
   max_missed: Exact?,           // the largest acceptable expected number of carriers missed
+  all: Bool,                    // list every candidate, and not just the best of each kind
   exact: Bool,                  // print every digit of the chosen layout's figures
 }
   where max_miss_rate is not none or max_missed is not none,
@@ -64,7 +65,10 @@ fn request_for(options: Options, take assay: Assay) -> Request {
 }
 
 fn report_for(options: Options, request: Request, plan: Plan) -> Text {
-  var sections: List<Text> = [comparison.introduction(request), comparison.table_of(request, plan)]
+  var sections: List<Text> = [
+    comparison.introduction(request),
+    comparison.table_of(request, plan, options.all),
+  ]
   if plan.chosen is some(chosen) {
     sections.push(comparison.summary(chosen, options.exact))
     sections.push(pipetting.sheet_text(sheet.steps_for(chosen.layout, request.batch.samples)))

@@ -80,6 +80,26 @@ test "if every layout misses too many, none is chosen" with scenarios {
   })
 }
 
+test "--all lists every candidate" with scenarios {
+  with_tool(() => {
+    options = "--samples 4 --frequency 1% --rates rates.csv --material 3 --max-miss-rate 2% --all"
+    rows = run_command(options).stdout.split_text("\n\n").list()[1].lines()[1..]
+    expect rows.map(row => row.cut_text("  ").0) == [
+      "individual tests",
+      "simple pools of 2",
+      "simple pools of 3",
+      "simple pools of 4",
+      "nested pools of 3 > 2",
+      "nested pools of 4 > 2",
+      "nested pools of 4 > 3",
+      "grids of 2 x 2",
+      "grids of 2 x 3",
+    ]
+    expect rows.filter(row => row.ends_with("chosen")) == [rows[3]]
+    expect rows.filter(row => row.ends_with("misses too many")) == [rows[5], rows[6]]
+  })
+}
+
 test "--exact prints every digit" with scenarios {
   with_tool(() => {
     // The pool is positive with chance 0.99^2 * 0.002 + (1 - 0.99^2) * 0.99 = 0.0216612.
