@@ -16,8 +16,43 @@ pub type Action = mix(tube: Text) | each_alone
 // A step takes at most one portion from each of its samples.
 pub data Step { round: Int, trigger: Trigger, action: Action, samples: List<Int> }
 
+// How many portions the sample gives if every step is carried out.
+pub spec fn portions_taken(steps: [Step], sample: Int) -> Int {
+  steps.count(step => step.samples.has(sample))
+}
+
+// How many of the steps that are always carried out have the sample.
+pub spec fn first_tests(steps: [Step], sample: Int) -> Int {
+  steps.count(step => step.trigger is :always and step.samples.has(sample))
+}
+
+// How many steps may test the sample alone, and so call it a carrier.
+pub spec fn own_tests(steps: [Step], sample: Int) -> Int {
+  steps.count(step => step.action is :each_alone and step.samples.has(sample))
+}
+
+// The steps have the samples in `first..end` and no others. Each has one test of its own, and gives
+// no more than `portions`.
+pub spec fn covers(steps: [Step], first: Int, end: Int, portions: Int) -> Bool {
+  every sample: Int {
+    if first <= sample < end {
+      own_tests(steps, sample) == 1 and portions_taken(steps, sample) <= portions
+    } else {
+      own_tests(steps, sample) == 0 and portions_taken(steps, sample) == 0
+    }
+  }
+}
+
+// Each sample in `first..end` is tested, whatever the results are.
+pub spec fn starts(steps: [Step], first: Int, end: Int) -> Bool {
+  every sample in first..end { first_tests(steps, sample) >= 1 }
+}
+
 // Lists each pool before the steps that depend on it.
 pub fn steps_for(layout: Layout, samples: Count) -> List<Step> {
+  claim covers(result, 1, samples + 1, layout.portions())
+  claim starts(result, 1, samples + 1)
+
   match layout {
     :pools(sizes) => pool_steps(1, samples + 1, sizes, 1, :always)
     :grid(rows, columns) => grids_steps(samples + 1, rows, columns)
@@ -26,12 +61,19 @@ pub fn steps_for(layout: Layout, samples: Count) -> List<Step> {
 
 // Divides the samples in `first..end` into pools of the first size, and those by the later sizes.
 fn pool_steps(first: Int, end: Int, sizes: [Count], round: Int, trigger: Trigger) -> List<Step> {
+  require 0 <= first <= end
+  claim covers(result, first, end, sizes.size + 1)
+  claim if trigger is :always { starts(result, first, end) }
+
   if sizes.is_empty() {
     return [Step { round, trigger, action: :each_alone, samples: numbers(first, end) }]
   }
 
   var steps = List<Step>(), start = first, position = 1
   while start < end {
+    invariant first <= start <= end and covers(steps, first, start, sizes.size + 1)
+    invariant if trigger is :always { starts(steps, first, start) }
+
     size = min(sizes[0], end - start)
     samples = numbers(start, start + size)
     if size == 1 {
@@ -52,8 +94,13 @@ fn pool_steps(first: Int, end: Int, sizes: [Count], round: Int, trigger: Trigger
 
 // Fills one grid after another with the samples in `1..end`.
 fn grids_steps(end: Int, rows: Side, columns: Side) -> List<Step> {
+  require end >= 1
+  claim covers(result, 1, end, 3) and starts(result, 1, end)
+
   var steps = List<Step>(), start = 1, position = 1
   while start < end {
+    invariant 1 <= start <= end and covers(steps, 1, start, 3) and starts(steps, 1, start)
+
     size = min(rows * columns, end - start)
     if size <= columns {
       // These leftovers don't reach a second row, so there are no columns to pool.
@@ -71,14 +118,34 @@ fn grids_steps(end: Int, rows: Side, columns: Side) -> List<Step> {
 
 // Fills a grid row by row with the samples in `first..end`.
 fn grid_steps(grid: Str, first: Int, end: Int, columns: Side) -> List<Step> {
+  require 0 <= first <= end
+  claim covers(result, first, end, 3) and starts(result, first, end)
+
   samples = numbers(first, end)
   var steps = List<Step>()
   for row in 0..(end - first).ceil_div(columns) {
+    invariant every sample: Int {
+      own_tests(steps, sample) == 0
+        and portions_taken(steps, sample)
+          <= Int(first <= sample < end and (sample - first) / columns < row)
+    }
+
     in_row = samples.filter(sample => (sample - first) / columns == row)
     steps.push(first_round("{grid}.R{row + 1}", in_row))
   }
 
   for column in 0..columns {
+    invariant every sample: Int {
+      own_tests(steps, sample) == 0
+        and portions_taken(steps, sample)
+          <= Int(first <= sample < end)
+            + Int(first <= sample < end and (sample - first) % columns < column)
+    }
+
+    invariant every sample in first..end {
+      (sample - first) % columns >= column or first_tests(steps, sample) >= 1
+    }
+
     in_column = samples.filter(sample => (sample - first) % columns == column)
     steps.push(first_round("{grid}.C{column + 1}", in_column))
   }
@@ -91,4 +158,8 @@ fn first_round(tube: Str, take samples: List<Int>) -> Step {
   Step { round: 1, trigger: :always, action: :mix(tube), samples }
 }
 
-fn numbers(first: Int, end: Int) -> List<Int> { List.filled_by(end - first, i => first + i) }
+fn numbers(first: Int, end: Int) -> List<Int> {
+  claim every number: Int { result.has(number) == (first <= number < end) }
+
+  List.filled_by(end - first, i => first + i)
+}
