@@ -21,10 +21,15 @@ pub fn parse(text: Str) -> Exact? {
   Exact { units: digits.to_integer(), places: fraction.size }
 }
 
-fn power_of_ten(exponent: Size) -> Integer { Integer.from_int(10).pow(exponent) }
+fn power_of_ten(exponent: Size) -> Integer {
+  claim result.value() == big.power(10, exponent)
+
+  Integer.from_int(10).pow(exponent)
+}
 
 fn Exact.units_at(self, places: Size) -> Integer {
   require places >= @places
+  claim result.value() == @units.value() * big.power(10, places - @places)
 
   if places == @places { @units } else { @units.mul(power_of_ten(places - @places)) }
 }
@@ -56,8 +61,33 @@ pub fn Exact.hundredth(self) -> Exact { Exact { units: @units, places: @places +
 // The chance that something doesn't happen, if this is the chance that it does.
 pub fn Exact.complement(self) -> Exact { whole(1).minus(self) }
 
+// Whether `a` <= `b` as fractions, by cross-multiplying.
+pub spec fn at_most(a: Exact, b: Exact) -> Bool {
+  opaque
+  a.units.value() * big.power(10, b.places) <= b.units.value() * big.power(10, a.places)
+}
+
+pub proof fn order_is_transitive(a: Exact, b: Exact, c: Exact) {
+  about at_most(a, b), at_most(b, c)
+  claim if at_most(a, b) and at_most(b, c) { at_most(a, c) }
+  unfold at_most(a, b)
+  unfold at_most(b, c)
+  unfold at_most(a, c)
+}
+
+pub proof fn order_is_total(a: Exact, b: Exact) {
+  about at_most(a, b)
+  claim at_most(a, b) or at_most(b, a)
+  unfold at_most(a, b)
+  unfold at_most(b, a)
+}
+
 pub fn Exact.is_at_most(self, other: Exact) -> Bool {
+  claim result == at_most(self, other)
+
   places = max(@places, other.places)
+  proof big.exponents_add(10, places - @places, @places)
+  proof big.exponents_add(10, places - other.places, other.places)
   @units_at(places).compare(other.units_at(places)) <= 0
 }
 

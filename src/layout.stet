@@ -18,6 +18,14 @@ pub fn Layout.portions(self) -> Int {
   }
 }
 
+// No pool that the layout names has more than `largest` samples.
+pub spec fn Layout.fits(self, largest: Int) -> Bool {
+  match self {
+    :pools(sizes) => every size in sizes { size <= largest }
+    :grid(rows, columns) => rows <= largest and columns <= largest
+  }
+}
+
 // The sizes that a positive pool is split into, round by round. A leftover pool skips those that
 // wouldn't split it.
 pub fn splits_of(pool_size: Count, later_sizes: [Count]) -> List<Count> {

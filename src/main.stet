@@ -10,7 +10,6 @@ import ./material { Amount }
 import ./pipetting
 import ./plan { Plan, Request }
 import ./probability { Probability }
-import ./sheet
 
 // Compares simple, nested and grid pooling, and prints a pipetting sheet for the layout with the
 // fewest expected tests that meets the limit on misses.
@@ -71,7 +70,7 @@ fn report_for(options: Options, request: Request, plan: Plan) -> Text {
   ]
   if plan.chosen is some(chosen) {
     sections.push(comparison.summary(chosen, options.exact))
-    sections.push(pipetting.sheet_text(sheet.steps_for(chosen.layout, request.batch.samples)))
+    sections.push(pipetting.sheet_text(plan.steps))
   }
 
   sections.join("\n")

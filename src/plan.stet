@@ -1,9 +1,10 @@
 // Compares the candidates, and chooses one.
 import ./batch { Batch, Forecast }
 import ./candidates { Kind }
-import ./exact { Exact }
+import ./exact { Exact, at_most }
 import ./forecast { forecast_for }
 import ./layout { Layout }
+import ./sheet { Step }
 
 pub data Request {
   batch: Batch,
@@ -16,6 +17,7 @@ pub data Rated { layout: Layout, forecast: Forecast }
 pub data Plan {
   finalists: List<Rated>,  // the best of each kind that has any candidates
   chosen: Rated?,          // none if no candidate is acceptable
+  steps: List<Step>,       // the chosen layout's sheet
 }
 
 pub fn Request.candidates(self, kind: Kind) -> List<Layout> {
@@ -23,32 +25,171 @@ pub fn Request.candidates(self, kind: Kind) -> List<Layout> {
 }
 
 pub fn Request.rate(self, layout: Layout) -> Rated {
+  claim result.layout == layout and is_rated_for(result, self)
+
   Rated { layout, forecast: forecast_for(layout, @batch) }
 }
 
 pub fn Request.accepts(self, rated: Rated) -> Bool { rated.forecast.missed.is_at_most(@max_missed) }
 
+// If the rival meets the limit on misses, then so does the leader, and with no more tests.
+pub spec fn is_no_worse(leader: Forecast, rival: Forecast, max_missed: Exact) -> Bool {
+  not at_most(rival.missed, max_missed)
+    or (at_most(leader.missed, max_missed) and at_most(leader.tests, rival.tests))
+}
+
+// The leader is no worse than any of these layouts.
+pub spec fn leads(leader: Forecast, layouts: [Layout], request: Request) -> Bool {
+  every layout in layouts {
+    if forecast_for(layout, request.batch) returns rival {
+      is_no_worse(leader, rival, request.max_missed)
+    }
+  }
+}
+
+// The figures are the layout's own.
+pub spec fn is_rated_for(rated: Rated, request: Request) -> Bool {
+  forecast_for(rated.layout, request.batch) returns _
+    and identical(forecast_for(rated.layout, request.batch), rated.forecast)
+}
+
 pub fn make(request: Request) -> Plan {
-  finalists = Kind.all.filter_map(kind => best_of(request.candidates(kind), request))
-  best = best_of(finalists.map(finalist => finalist.layout), request)
-  chosen = if best is some(rated) and request.accepts(rated) { best } else { none }
-  Plan { finalists, chosen }
+  // The choice comes with its own figures, meets the limit on misses, and has measured pool sizes.
+  claim if result.chosen is some(chosen) {
+    is_rated_for(chosen, request)
+      and at_most(chosen.forecast.missed, request.max_missed)
+      and chosen.layout.fits(request.batch.assay.largest_pool())
+  }
+
+  // If any candidate meets the limit, there's a choice, and it has no more expected tests.
+  claim every kind in Kind.all {
+    if request.candidates(kind) returns layouts {
+      every layout in layouts {
+        if forecast_for(layout, request.batch) returns rival {
+          if at_most(rival.missed, request.max_missed) {
+            result.chosen is some(chosen) and at_most(chosen.forecast.tests, rival.tests)
+          }
+        }
+      }
+    }
+  }
+
+  // No sample is left off the sheet, and none runs out of material.
+  claim if result.chosen is not none {
+    sheet.starts(result.steps, 1, request.batch.samples + 1)
+      and sheet.covers(result.steps, 1, request.batch.samples + 1, request.portions)
+  }
+
+  finalists = finalists_for(request)
+  best = winner_among(finalists, request)
+  if best is some(rated) and request.accepts(rated) {
+    Plan { finalists, chosen: rated, steps: sheet.steps_for(rated.layout, request.batch.samples) }
+  } else {
+    Plan { finalists, chosen: none, steps: [] }
+  }
+}
+
+fn finalists_for(request: Request) -> List<Rated> {
+  claim every finalist in result { is_usable(finalist, request) }
+  claim every kind in Kind.all { is_represented(kind, result, request) }
+
+  var finalists = List<Rated>()
+  for at, kind in Kind.all {
+    invariant every finalist in finalists { is_usable(finalist, request) }
+    invariant every earlier in Kind.all[..at] { is_represented(earlier, finalists, request) }
+
+    if best_of(request.candidates(kind), request) is some(best) { finalists.push(best) }
+  }
+
+  finalists
+}
+
+fn winner_among(finalists: [Rated], request: Request) -> Rated? {
+  proved require every finalist in finalists { is_usable(finalist, request) }
+  claim (result is none) == finalists.is_empty()
+  claim if result is some(winner) { is_usable(winner, request) }
+  claim if result is some(winner) {
+    every finalist in finalists {
+      is_no_worse(winner.forecast, finalist.forecast, request.max_missed)
+    }
+  }
+
+  layouts = finalists.map(finalist => finalist.layout)
+  prove every i, finalist in finalists { layouts[i] == finalist.layout }
+  best_of(layouts, request)
+}
+
+spec fn is_usable(rated: Rated, request: Request) -> Bool {
+  is_rated_for(rated, request)
+    and rated.layout.portions() <= request.portions
+    and rated.layout.fits(request.batch.assay.largest_pool())
+}
+
+// If this kind has any candidates, one of the finalists is no worse than all of them.
+spec fn is_represented(kind: Kind, finalists: [Rated], request: Request) -> Bool {
+  if request.candidates(kind) returns layouts {
+    layouts.is_empty() or any finalist in finalists { leads(finalist.forecast, layouts, request) }
+  }
 }
 
 // The cheapest acceptable layout, or else the one that comes closest to being acceptable. Only the
 // best so far is kept, since an exact forecast can have thousands of digits.
 fn best_of(layouts: [Layout], request: Request) -> Rated? {
+  claim (result is none) == layouts.is_empty()
+  claim if result is some(best) { layouts.has(best.layout) and is_rated_for(best, request) }
+  claim if result is some(best) { leads(best.forecast, layouts, request) }
+
   var best: Rated? = none
-  for layout in layouts {
+  for at, layout in layouts {
+    invariant (best is none) == (at == 0)
+    invariant if best is some(leader) {
+      layouts.has(leader.layout) and is_rated_for(leader, request)
+    }
+
+    invariant if best is some(leader) { leads(leader.forecast, layouts[..at], request) }
+
     rated = request.rate(layout)
-    if best is some(leader) and not beats(rated, leader, request) { continue }
+    if best is some(leader) {
+      if not beats(rated, leader, request) {
+        proof leads_one_more(leader.forecast, layouts, at, rated, request)
+        continue
+      }
+
+      proof lead_passes_on(rated.forecast, leader.forecast, layouts[..at], request)
+    }
+
+    proof leads_one_more(rated.forecast, layouts, at, rated, request)
     best = rated
   }
 
   best
 }
 
+proof fn leads_one_more(
+  leader: Forecast,
+  layouts: [Layout],
+  at: Int,
+  next: Rated,
+  request: Request,
+) {
+  require 0 <= at < layouts.size, next.layout == layouts[at], is_rated_for(next, request)
+  require leads(leader, layouts[..at], request)
+  require is_no_worse(leader, next.forecast, request.max_missed)
+  claim leads(leader, layouts[..at + 1], request)
+}
+
+proof fn lead_passes_on(winner: Forecast, leader: Forecast, layouts: [Layout], request: Request) {
+  require leads(leader, layouts, request), is_no_worse(winner, leader, request.max_missed)
+  claim leads(winner, layouts, request)
+}
+
 fn beats(rival: Rated, leader: Rated, request: Request) -> Bool {
+  claim if result {
+    is_no_worse(rival.forecast, leader.forecast, request.max_missed)
+  } else {
+    is_no_worse(leader.forecast, rival.forecast, request.max_missed)
+  }
+
   (ours, theirs) = (rival.forecast, leader.forecast)
   match (request.accepts(rival), request.accepts(leader)) {
     (true, true) => is_lower(ours.tests, theirs.tests, ours.missed, theirs.missed)
