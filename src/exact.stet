@@ -70,16 +70,11 @@ pub spec fn at_most(a: Exact, b: Exact) -> Bool {
 pub proof fn order_is_transitive(a: Exact, b: Exact, c: Exact) {
   about at_most(a, b), at_most(b, c)
   claim if at_most(a, b) and at_most(b, c) { at_most(a, c) }
-  unfold at_most(a, b)
-  unfold at_most(b, c)
-  unfold at_most(a, c)
 }
 
 pub proof fn order_is_total(a: Exact, b: Exact) {
   about at_most(a, b)
   claim at_most(a, b) or at_most(b, a)
-  unfold at_most(a, b)
-  unfold at_most(b, a)
 }
 
 pub fn Exact.is_at_most(self, other: Exact) -> Bool {

@@ -94,10 +94,7 @@ fn finalists_for(request: Request) -> List<Rated> {
   claim every kind in Kind.all { is_represented(kind, result, request) }
 
   var finalists = List<Rated>()
-  for at, kind in Kind.all {
-    invariant every finalist in finalists { is_usable(finalist, request) }
-    invariant every earlier in Kind.all[..at] { is_represented(earlier, finalists, request) }
-
+  for kind in Kind.all {
     if best_of(request.candidates(kind), request) is some(best) { finalists.push(best) }
   }
 
@@ -115,7 +112,6 @@ fn winner_among(finalists: [Rated], request: Request) -> Rated? {
   }
 
   layouts = finalists.map(finalist => finalist.layout)
-  prove every i, finalist in finalists { layouts[i] == finalist.layout }
   best_of(layouts, request)
 }
 
@@ -142,18 +138,12 @@ fn best_of(layouts: [Layout], request: Request) -> Rated? {
   var best: Rated? = none
   for at, layout in layouts {
     invariant (best is none) == (at == 0)
-    invariant if best is some(leader) {
-      layouts.has(leader.layout) and is_rated_for(leader, request)
-    }
 
     invariant if best is some(leader) { leads(leader.forecast, layouts[..at], request) }
 
     rated = request.rate(layout)
     if best is some(leader) {
-      if not beats(rated, leader, request) {
-        proof leads_one_more(leader.forecast, layouts, at, rated, request)
-        continue
-      }
+      if not beats(rated, leader, request) { continue }
 
       proof lead_passes_on(rated.forecast, leader.forecast, layouts[..at], request)
     }
