@@ -3,7 +3,7 @@ import csv
 import ./probability { Probability }
 
 // A number of samples.
-pub type Count = Int where 1 <= it <= Size.max_items()
+pub type Count = Int where 1 <= it <= Size.max_items(), "must be a whole number from 1 up"
 
 // The rates for pools of this size, and for smaller ones down to the row before.
 pub data Rates {

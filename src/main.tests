@@ -131,7 +131,7 @@ fn refusal(arguments: Str) -> Text {
 test "a bad option is refused" with scenarios {
   with_tool(() => {
     rest = "--rates rates.csv --material 3 --max-missed 1"
-    expect refusal("--samples 0 --frequency 1% {rest}").contains("--samples")
+    expect refusal("--samples 0 --frequency 1% {rest}").contains("from 1 up")
     expect refusal("--samples 9 --frequency 2 {rest}").contains("--frequency")
     expect refusal("--samples 9 --frequency 1% --portion 0 {rest}").contains("--portion")
     expect refusal("{batch_of_380} --material 3 --max-missed 5%").contains("--max-missed")

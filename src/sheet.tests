@@ -58,3 +58,17 @@ test "leftovers that fit in one row make a simple pool" {
   expect outline(:grid(2, 3), 9)[6..] == ["1: P1 [7, 8, 9]", "2: alone [7, 8, 9] if P1"]
   expect outline(:grid(2, 3), 7)[6..] == ["1: alone [7]"]
 }
+
+test "no pool is larger than the layout says, or has a sample twice" {
+  (samples, a, b) = (each(1..=40), each(2..=6), each(2..=6))
+  layout = each(Layout.pools([a]), Layout.pools([a + b, a]), Layout.grid(a, b))
+  largest = match layout {
+    :pools(sizes) => sizes[0]
+    :grid(rows, columns) => max(rows, columns)
+  }
+
+  for step in steps_for(layout, samples) {
+    expect Set.of(step.samples).size == step.samples.size > 0
+    if step.action is :mix(_) { expect step.samples.size <= largest }
+  }
+}
