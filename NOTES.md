@@ -5,6 +5,7 @@
 - **What are the error rates at a pool size that wasn't measured?** Leftovers make such pools. They take the rates of the next larger size in the file, which errs on the safe side if dilution only makes the test worse. No pool is larger than the largest size in the file.
 - **Does a second carrier make a pool easier to detect?** The spec gives rates by pool size alone, so here it doesn't.
 - **Which layouts are candidates?** There are too many nested layouts to try them all. Those with three rounds may have any two pool sizes. In those with more, each size has to divide the one before.
+- **Should a layout get credit for tests that it saves by missing carriers?** A missed pool isn't followed up, so with a loose limit, a round that mostly adds misses can be the cheapest. The spec asks for the fewest tests within the limit, so it's chosen. A tighter limit rules it out.
 
 ## Rules that must always hold
 1. Every sample is in the layout, including leftovers that make a smaller pool.
