@@ -7,7 +7,25 @@ import system
 // `is_at_most` and `equals` in place of `==`.
 pub type Exact { units: Integer, places: Size }
 
-pub fn whole(number: Int) -> Exact { Exact { units: Integer.from_int(number), places: 0 } }
+pub spec fn Exact.numerator(self) -> Int { @units.value() }
+
+pub spec fn Exact.denominator(self) -> Int {
+  claim result > 0
+
+  big.power(10, @places)
+}
+
+// Whether the number equals `numerator` / `denominator`, by cross-multiplying.
+pub spec fn Exact.is_fraction(self, numerator: Int, denominator: Int) -> Bool {
+  opaque
+  denominator != 0 and @numerator() * denominator == numerator * @denominator()
+}
+
+pub fn whole(number: Int) -> Exact {
+  claim result.is_fraction(number, 1)
+
+  Exact { units: Integer.from_int(number), places: 0 }
+}
 
 // Reads digits with an optional point, such as 12, 0.25 or .5.
 pub fn parse(text: Str) -> Exact? {
@@ -30,41 +48,79 @@ fn power_of_ten(exponent: Size) -> Integer {
 fn Exact.units_at(self, places: Size) -> Integer {
   require places >= @places
   claim result.value() == @units.value() * big.power(10, places - @places)
+  claim result.value() * @denominator() == @numerator() * big.power(10, places)
 
+  proof big.exponents_add(10, places - @places, @places)
   if places == @places { @units } else { @units.mul(power_of_ten(places - @places)) }
 }
 
 pub fn Exact.plus(self, other: Exact) -> Exact {
+  claim result.is_fraction(
+    @numerator() * other.denominator() + other.numerator() * @denominator(),
+    @denominator() * other.denominator(),
+  )
+
   places = max(@places, other.places)
   Exact { units: @units_at(places).add(other.units_at(places)), places }
 }
 
 pub fn Exact.minus(self, other: Exact) -> Exact {
+  claim result.is_fraction(
+    @numerator() * other.denominator() - other.numerator() * @denominator(),
+    @denominator() * other.denominator(),
+  )
+
   places = max(@places, other.places)
   Exact { units: @units_at(places).sub(other.units_at(places)), places }
 }
 
 pub fn Exact.times(self, other: Exact) -> Exact {
+  claim result.is_fraction(@numerator() * other.numerator(), @denominator() * other.denominator())
+
+  proof big.exponents_add(10, @places, other.places)
   Exact { units: @units.mul(other.units), places: @places + other.places }
 }
 
 pub fn Exact.times_int(self, factor: Int) -> Exact {
+  claim result.is_fraction(@numerator() * factor, @denominator())
+
   Exact { units: @units.mul_int(factor), places: @places }
 }
 
 pub fn Exact.pow(self, exponent: Size) -> Exact {
+  claim result.is_fraction(big.power(@numerator(), exponent), big.power(@denominator(), exponent))
+
+  proof exponents_multiply(10, @places, exponent)
   Exact { units: @units.pow(exponent), places: @places * exponent }
 }
 
-pub fn Exact.hundredth(self) -> Exact { Exact { units: @units, places: @places + 2 } }
+proof fn exponents_multiply(base: Int, inner: Int, outer: Int) {
+  require inner >= 0, outer >= 0
+  claim big.power(big.power(base, inner), outer) == big.power(base, inner * outer)
+
+  if outer > 0 {
+    exponents_multiply(base, inner, outer - 1)
+    big.exponents_add(base, inner, inner * (outer - 1))
+  }
+}
+
+pub fn Exact.hundredth(self) -> Exact {
+  claim result.is_fraction(@numerator(), @denominator() * 100)
+
+  Exact { units: @units, places: @places + 2 }
+}
 
 // The chance that something doesn't happen, if this is the chance that it does.
-pub fn Exact.complement(self) -> Exact { whole(1).minus(self) }
+pub fn Exact.complement(self) -> Exact {
+  claim result.is_fraction(@denominator() - @numerator(), @denominator())
+
+  whole(1).minus(self)
+}
 
 // Whether `a` <= `b` as fractions, by cross-multiplying.
 pub spec fn at_most(a: Exact, b: Exact) -> Bool {
   opaque
-  a.units.value() * big.power(10, b.places) <= b.units.value() * big.power(10, a.places)
+  a.numerator() * b.denominator() <= b.numerator() * a.denominator()
 }
 
 pub proof fn order_is_transitive(a: Exact, b: Exact, c: Exact) {
@@ -86,11 +142,27 @@ pub fn Exact.is_at_most(self, other: Exact) -> Bool {
   @units_at(places).compare(other.units_at(places)) <= 0
 }
 
-pub fn Exact.equals(self, other: Exact) -> Bool { @is_at_most(other) and other.is_at_most(self) }
+pub fn Exact.equals(self, other: Exact) -> Bool {
+  claim result == @is_fraction(other.numerator(), other.denominator())
+
+  @is_at_most(other) and other.is_at_most(self)
+}
 
 // Rounds the quotient to the nearest number with that many places, and a half away from zero.
 // Returns none if the divisor is zero.
 pub fn Exact.divided_by(self, divisor: Exact, places: Size) -> Exact? {
+  claim (result is none) == (divisor.numerator() == 0)
+  claim if result is some(quotient) and divisor.numerator() > 0 {
+    quotient.places == places
+      and big.is_rounded_quotient(
+        quotient.numerator(),
+        @numerator() * divisor.denominator() * quotient.denominator(),
+        @denominator() * divisor.numerator(),
+        :half_up,
+      )
+  }
+
+  proof big.exponents_add(10, divisor.places, places)
   numerator = @units.mul(power_of_ten(divisor.places + places))
   denominator = divisor.units.mul(power_of_ten(@places))
   Exact { units: try numerator.div_rounded(denominator, :half_up), places }

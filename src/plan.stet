@@ -80,6 +80,9 @@ pub fn make(request: Request) -> Plan {
       and sheet.covers(result.steps, 1, request.batch.samples + 1, request.portions)
   }
 
+  // Division is the only arithmetic that rounds, and nothing that's compared goes through it.
+  claim Exact.divided_by never called
+
   finalists = finalists_for(request)
   best = winner_among(finalists, request)
   if best is some(rated) and request.accepts(rated) {
