@@ -27,16 +27,45 @@ pub fn whole(number: Int) -> Exact {
   Exact { units: Integer.from_int(number), places: 0 }
 }
 
+// Whether the number is what this text's digits come to, with the point where it's written.
+pub spec fn Exact.is_written_as(self, text: [u8]) -> Bool {
+  opaque
+  (before_point, after_point) = text.cut('.')
+  fraction = after_point else []
+  @is_fraction(value_of_digits(before_point + fraction, 10), big.power(10, fraction.size))
+}
+
 // Reads digits with an optional point, such as 12, 0.25 or .5.
 pub fn parse(text: Str) -> Exact? {
+  claim if result is some(number) { number.is_written_as(text) and number.numerator() >= 0 }
+
   (before_point, after_point) = text.cut('.')
   var fraction = after_point else ""
   if before_point.is_empty() and fraction.is_empty() { return none }
 
   // Trailing zeros would only make every product longer.
-  while fraction.strip_suffix("0") is some(shorter) { fraction = shorter }
+  spec written = fraction.bytes
+  while fraction.strip_suffix("0") is some(shorter) {
+    invariant fraction.size <= written.size
+    invariant value_of_digits(before_point.bytes + written, 10)
+      == value_of_digits(before_point.bytes + fraction.bytes, 10)
+        * big.power(10, written.size - fraction.size)
+
+    prove (before_point.bytes + fraction.bytes)[..before_point.size + shorter.size]
+      == before_point.bytes + shorter.bytes
+    prove value_of_digits(before_point.bytes + fraction.bytes, 10)
+      == 10 * value_of_digits(before_point.bytes + shorter.bytes, 10)
+    fraction = shorter
+  }
+
+  proof big.exponents_add(10, written.size - fraction.size, fraction.size)
+  proof leading_zero_adds_nothing(before_point.bytes + fraction.bytes)
   digits = try big.Nat.parse_decimal("0{before_point}{fraction}", system.no_limit)
   Exact { units: digits.to_integer(), places: fraction.size }
+}
+
+proof fn leading_zero_adds_nothing(digits: [u8]) {
+  claim value_of_digits(['0'] + digits, 10) == value_of_digits(digits, 10)
 }
 
 fn power_of_ten(exponent: Size) -> Integer {
