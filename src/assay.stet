@@ -14,8 +14,11 @@ pub data Rates {
 
 Rates is csv.Csv
 
-// The rows are in order of pool size.
-pub type Assay { rows: List<Rates> } where rows.size > 0
+pub type Assay { pub readonly rows: List<Rates> } where rows.size > 0
+  // The rows are in order of pool size, and no size has two.
+  claim every j in 0..@rows.size {
+    every i in 0..j { @rows[i].pool_size < @rows[j].pool_size }
+  }
 
 pub type Problem = no_rows | repeated_size(Count)
 
@@ -30,7 +33,13 @@ pub Problem is Shown {
 
 // Reads CSV that has a column for each field of Rates. The rows may be in any order.
 pub fn parse(text: Str) -> Assay {
-  var rows = csv.decode<Rates>(text, ',', csv.RecordOptions { trim_cells: true })
+  from_rows(csv.decode<Rates>(text, ',', csv.RecordOptions { trim_cells: true }))
+}
+
+fn from_rows(take rows: List<Rates>) -> Assay {
+  // No row is lost, changed or made up.
+  claim if succeeds { is_permutation(result.rows, old rows) }
+
   rows.sort_by(row => row.pool_size)
   if rows.is_empty() { fail Problem.no_rows }
   for i in 1..rows.size {
@@ -40,11 +49,20 @@ pub fn parse(text: Str) -> Assay {
   Assay { rows }
 }
 
-pub fn Assay.largest_pool(self) -> Count { @rows[@rows.size - 1].pool_size }
+pub fn Assay.largest_pool(self) -> Count {
+  claim any row in @rows { row.pool_size == result }
+  claim every row in @rows { row.pool_size <= result }
+
+  @rows[@rows.size - 1].pool_size
+}
 
 // A size that wasn't measured takes the rates of the next larger one.
 pub fn Assay.rates_at(self, pool_size: Count) -> read Rates {
   require pool_size <= @largest_pool()
+  claim @rows.has(result) and result.pool_size >= pool_size
+  claim every row in @rows {
+    if row.pool_size >= pool_size { result.pool_size <= row.pool_size }
+  }
 
   @rows[@rows.partition_point(row => row.pool_size < pool_size)]
 }
