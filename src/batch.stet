@@ -4,7 +4,7 @@
 // called clear. Each test errs independently, at a rate that depends on the pool's size and on
 // whether it's clear.
 import ./assay { Assay, Count }
-import ./exact { Exact, whole }
+import ./exact { Exact, at_most, whole }
 import ./probability { Probability }
 
 pub data Batch { samples: Count, frequency: Probability, assay: Assay }
@@ -32,7 +32,34 @@ pub fn Forecast.times_int(self, copies: Int) -> Forecast {
   }
 }
 
-pub fn Batch.expected_carriers(self) -> Exact { @frequency.value.times_int(@samples) }
+pub fn Batch.expected_carriers(self) -> Exact {
+  claim result.is_fraction(@frequency.value.numerator() * @samples, @frequency.value.denominator())
+
+  @frequency.value.times_int(@samples)
+}
+
+// Whether `count` <= `share` * `frequency` * `samples`.
+pub spec fn is_within_share(count: Exact, share: Exact, frequency: Exact, samples: Int) -> Bool {
+  count.is_at_most_fraction(
+    share.numerator() * frequency.numerator() * samples,
+    share.denominator() * frequency.denominator(),
+  )
+}
+
+// The number of carriers that's this share of those expected.
+pub fn Batch.share_of_carriers(self, share: Exact) -> Exact {
+  claim every count: Exact {
+    at_most(count, result) == is_within_share(count, share, @frequency.value, @samples)
+  }
+
+  carriers = share.times(@expected_carriers())
+  proof exact.orders_as_fraction(
+    carriers,
+    share.numerator() * @frequency.value.numerator() * @samples,
+    share.denominator() * @frequency.value.denominator(),
+  )
+  carriers
+}
 
 // The chance that none of this many samples is a carrier.
 pub fn Batch.all_clear(self, count: Size) -> Exact { @frequency.value.complement().pow(count) }

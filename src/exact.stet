@@ -152,6 +152,20 @@ pub spec fn at_most(a: Exact, b: Exact) -> Bool {
   a.numerator() * b.denominator() <= b.numerator() * a.denominator()
 }
 
+// Whether the number is at most `numerator` / `denominator`, where that divisor is positive.
+pub spec fn Exact.is_at_most_fraction(self, numerator: Int, denominator: Int) -> Bool {
+  opaque
+  @numerator() * denominator <= numerator * @denominator()
+}
+
+// A number orders the others just as the fraction that it equals does.
+pub proof fn orders_as_fraction(limit: Exact, numerator: Int, denominator: Int) {
+  require denominator > 0, limit.is_fraction(numerator, denominator)
+  claim every other: Exact {
+    at_most(other, limit) == other.is_at_most_fraction(numerator, denominator)
+  }
+}
+
 pub proof fn order_is_transitive(a: Exact, b: Exact, c: Exact) {
   about at_most(a, b), at_most(b, c)
   claim if at_most(a, b) and at_most(b, c) { at_most(a, c) }

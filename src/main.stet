@@ -3,9 +3,9 @@ import cli
 import io
 import system
 import ./assay { Assay, Count }
-import ./batch { Batch }
+import ./batch { Batch, is_within_share }
 import ./comparison
-import ./exact { Exact }
+import ./exact { Exact, at_most }
 import ./material { Amount }
 import ./pipetting
 import ./plan { Plan, Request }
@@ -47,9 +47,32 @@ fn read_assay(file: cli.File) -> Assay {
   assay.parse(text) catch e { fail Failure { exit_code: 2, message: "{file.text()}: {e}" } }
 }
 
+// Whether this many expected misses meet every limit on the command line.
+spec fn meets_limits(missed: Exact, options: Options) -> Bool {
+  (if options.max_missed is some(most) { at_most(missed, most) })
+    and if options.max_miss_rate is some(rate) {
+      is_within_share(missed, rate.value, options.frequency.value, options.samples)
+    }
+}
+
+// The request is for the batch, the material and the limits on the command line. Its own limit
+// lets through all that those do, and nothing else.
+spec fn is_as_asked(request: Request, options: Options) -> Bool {
+  request.batch.samples == options.samples
+    and request.batch.frequency == options.frequency
+    and request.portions * options.portion.units <= options.material.units
+    and options.material.units < (request.portions + 1) * options.portion.units
+    and every missed: Exact {
+      at_most(missed, request.max_missed) == meets_limits(missed, options)
+    }
+}
+
 // The stricter of the limits that were given, as an expected number of carriers.
 fn max_missed(options: Options, batch: Batch) -> Exact {
-  by_rate = options.max_miss_rate.map(rate => rate.value.times(batch.expected_carriers()))
+  proved require batch.samples == options.samples, batch.frequency == options.frequency
+  claim every missed: Exact { at_most(missed, result) == meets_limits(missed, options) }
+
+  by_rate = options.max_miss_rate.map(rate => batch.share_of_carriers(rate.value))
   match (by_rate, options.max_missed) {
     (some(a), some(b)) => if a.is_at_most(b) { a } else { b }
     (some(only), none) | (none, some(only)) => only
@@ -58,6 +81,8 @@ fn max_missed(options: Options, batch: Batch) -> Exact {
 }
 
 fn request_for(options: Options, take assay: Assay) -> Request {
+  claim is_as_asked(result, options) and result.batch.assay == old assay
+
   batch = Batch { samples: options.samples, frequency: options.frequency, assay }
   portions = material.portions_in(options.material, options.portion)
   Request { batch, portions, max_missed: max_missed(options, batch) }
@@ -77,6 +102,20 @@ fn report_for(options: Options, request: Request, plan: Plan) -> Text {
 }
 
 fn run(options: Options) {
+  // The plan is made for what was asked, with the rates that were read.
+  claim before plan.make(request) {
+    is_as_asked(request, options)
+      and last read_assay returned assay
+      and request.batch.assay == assay
+  }
+
+  // The figures and the sheet that get worded are that plan's.
+  claim before comparison.summary(chosen, _) {
+    last plan.make returned made and made.chosen == chosen
+  }
+
+  claim before pipetting.sheet_text(steps) { last plan.make returned made and made.steps == steps }
+
   request = request_for(options, read_assay(options.rates))
   if request.portions == 0 {
     fail Failure { exit_code: 1, message: "--material isn't enough for one --portion" }
