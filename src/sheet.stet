@@ -13,12 +13,12 @@ pub type Trigger =
 // A sample is called a carrier only if it's tested alone, and that test is positive.
 pub type Action = mix(tube: Text) | each_alone
 
-// A step takes at most one portion from each of its samples.
+// A step takes at most one portion for each entry in `samples`.
 pub data Step { round: Int, trigger: Trigger, action: Action, samples: List<Int> }
 
 // How many portions the sample gives if every step is carried out.
 pub spec fn portions_taken(steps: [Step], sample: Int) -> Int {
-  steps.count(step => step.samples.has(sample))
+  steps.sum(step => step.samples.count_of(sample))
 }
 
 // How many of the steps that are always carried out have the sample.
@@ -26,9 +26,9 @@ pub spec fn first_tests(steps: [Step], sample: Int) -> Int {
   steps.count(step => step.trigger is :always and step.samples.has(sample))
 }
 
-// How many steps may test the sample alone, and so call it a carrier.
+// How many times the steps may test the sample alone, and so call it a carrier.
 pub spec fn own_tests(steps: [Step], sample: Int) -> Int {
-  steps.count(step => step.action is :each_alone and step.samples.has(sample))
+  steps.sum(step => if step.action is :each_alone { step.samples.count_of(sample) } else { 0 })
 }
 
 // The steps have the samples in `first..end` and no others. Each has one test of its own, and gives
@@ -160,6 +160,7 @@ fn first_round(tube: Str, take samples: List<Int>) -> Step {
 
 fn numbers(first: Int, end: Int) -> List<Int> {
   claim every number: Int { result.has(number) == (first <= number < end) }
+  claim every number: Int { result.count_of(number) == Int(first <= number < end) }
 
   List.filled_by(end - first, i => first + i)
 }
