@@ -80,6 +80,9 @@ pub fn make(request: Request) -> Plan {
       and sheet.covers(result.steps, 1, request.batch.samples + 1, request.portions)
   }
 
+  // No pool on the sheet is larger than the error rates go.
+  claim sheet.pools_fit(result.steps, request.batch.assay.largest_pool())
+
   // Division is the only arithmetic that rounds, and nothing that's compared goes through it.
   claim Exact.divided_by never called
 

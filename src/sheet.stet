@@ -48,10 +48,24 @@ pub spec fn starts(steps: [Step], first: Int, end: Int) -> Bool {
   every sample in first..end { first_tests(steps, sample) >= 1 }
 }
 
+// No pool has more than `largest` samples.
+pub spec fn pools_fit(steps: [Step], largest: Int) -> Bool {
+  every step in steps {
+    if step.action is :mix(_) { step.samples.size <= largest }
+  }
+}
+
 // Lists each pool before the steps that depend on it.
 pub fn steps_for(layout: Layout, samples: Count) -> List<Step> {
   claim covers(result, 1, samples + 1, layout.portions())
   claim starts(result, 1, samples + 1)
+  claim every largest: Int {
+    if layout.fits(largest) { pools_fit(result, largest) }
+  }
+
+  prove every largest: Int {
+    if layout is :pools(sizes) and layout.fits(largest) and sizes.size > 0 { sizes[0] <= largest }
+  }
 
   match layout {
     :pools(sizes) => pool_steps(1, samples + 1, sizes, 1, :always)
@@ -64,6 +78,11 @@ fn pool_steps(first: Int, end: Int, sizes: [Count], round: Int, trigger: Trigger
   require 0 <= first <= end
   claim covers(result, first, end, sizes.size + 1)
   claim if trigger is :always { starts(result, first, end) }
+  claim every step in result {
+    if step.action is :mix(_) {
+      sizes.size > 0 and step.samples.size <= min(sizes[0], end - first)
+    }
+  }
 
   if sizes.is_empty() {
     return [Step { round, trigger, action: :each_alone, samples: numbers(first, end) }]
@@ -73,6 +92,7 @@ fn pool_steps(first: Int, end: Int, sizes: [Count], round: Int, trigger: Trigger
   while start < end {
     invariant first <= start <= end and covers(steps, first, start, sizes.size + 1)
     invariant if trigger is :always { starts(steps, first, start) }
+    invariant pools_fit(steps, min(sizes[0], end - first))
 
     size = min(sizes[0], end - start)
     samples = numbers(start, start + size)
@@ -96,10 +116,12 @@ fn pool_steps(first: Int, end: Int, sizes: [Count], round: Int, trigger: Trigger
 fn grids_steps(end: Int, rows: Side, columns: Side) -> List<Step> {
   require end >= 1
   claim covers(result, 1, end, 3) and starts(result, 1, end)
+  claim pools_fit(result, max(rows, columns))
 
   var steps = List<Step>(), start = 1, position = 1
   while start < end {
     invariant 1 <= start <= end and covers(steps, 1, start, 3) and starts(steps, 1, start)
+    invariant pools_fit(steps, max(rows, columns))
 
     size = min(rows * columns, end - start)
     if size <= columns {
@@ -120,6 +142,7 @@ fn grids_steps(end: Int, rows: Side, columns: Side) -> List<Step> {
 fn grid_steps(grid: Str, first: Int, end: Int, columns: Side) -> List<Step> {
   require 0 <= first <= end
   claim covers(result, first, end, 3) and starts(result, first, end)
+  claim pools_fit(result, max((end - first).ceil_div(columns), columns))
 
   samples = numbers(first, end)
   var steps = List<Step>()
@@ -130,7 +153,10 @@ fn grid_steps(grid: Str, first: Int, end: Int, columns: Side) -> List<Step> {
           <= Int(first <= sample < end and (sample - first) / columns < row)
     }
 
+    invariant pools_fit(steps, columns)
+
     in_row = samples.filter(sample => (sample - first) / columns == row)
+    proof row_is_short(first, end, columns, row)
     steps.push(first_round("{grid}.R{row + 1}", in_row))
   }
 
@@ -146,7 +172,10 @@ fn grid_steps(grid: Str, first: Int, end: Int, columns: Side) -> List<Step> {
       (sample - first) % columns >= column or first_tests(steps, sample) >= 1
     }
 
+    invariant pools_fit(steps, max((end - first).ceil_div(columns), columns))
+
     in_column = samples.filter(sample => (sample - first) % columns == column)
+    proof column_is_short(first, end, columns, column)
     steps.push(first_round("{grid}.C{column + 1}", in_column))
   }
 
@@ -154,11 +183,30 @@ fn grid_steps(grid: Str, first: Int, end: Int, columns: Side) -> List<Step> {
   steps
 }
 
+proof fn row_is_short(first: Int, end: Int, columns: Int, row: Int) {
+  require first <= end, columns > 0, row >= 0
+  claim range_list(first, end).filter(sample => (sample - first) / columns == row).size
+    == (end - first - row * columns).clamp(0, columns)
+  decreases end - first
+
+  if first < end { row_is_short(first, end - 1, columns, row) }
+}
+
+proof fn column_is_short(first: Int, end: Int, columns: Int, column: Int) {
+  require first <= end, 0 <= column < columns
+  claim range_list(first, end).filter(sample => (sample - first) % columns == column).size
+    == (end - first) / columns + Int(column < (end - first) % columns)
+  decreases end - first
+
+  if first < end { column_is_short(first, end - 1, columns, column) }
+}
+
 fn first_round(tube: Str, take samples: List<Int>) -> Step {
   Step { round: 1, trigger: :always, action: :mix(tube), samples }
 }
 
 fn numbers(first: Int, end: Int) -> List<Int> {
+  claim result == range_list(first, end)
   claim every number: Int { result.has(number) == (first <= number < end) }
   claim every number: Int { result.count_of(number) == Int(first <= number < end) }
 
