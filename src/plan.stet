@@ -80,6 +80,9 @@ pub fn make(request: Request) -> Plan {
       and sheet.covers(result.steps, 1, request.batch.samples + 1, request.portions)
   }
 
+  // No step waits on a pool that isn't there, isn't tested before it, or lacks one of its samples.
+  claim sheet.can_be_followed(result.steps)
+
   // No pool on the sheet is larger than the error rates go.
   claim sheet.pools_fit(result.steps, request.batch.assay.largest_pool())
 

@@ -55,10 +55,54 @@ pub spec fn pools_fit(steps: [Step], largest: Int) -> Bool {
   }
 }
 
+// The step waits on this pool, which is tested in the round before and has all of its samples.
+spec fn waits_on(step: Step, pool: Step) -> Bool {
+  pool.action is :mix(tube)
+    and step.trigger is :positive(awaited)
+    and awaited == tube
+    and step.round == pool.round + 1
+    and every sample in step.samples { pool.samples.has(sample) }
+}
+
+// The step is a row or a column of this grid, as `side` says, and is always tested in round 1.
+spec fn is_line(step: Step, grid: [u8], side: u8) -> Bool {
+  step.round == 1
+    and step.trigger is :always
+    and step.action is :mix(tube)
+    and (grid + ['.', side]).is_prefix_of(tube)
+}
+
+spec fn is_in_line(sample: Int, steps: [Step], grid: [u8], side: u8) -> Bool {
+  any line in steps { is_line(line, grid, side) and line.samples.has(sample) }
+}
+
+// All that the step waits for is among these steps, and is known by the time that its round starts.
+spec fn can_be_reached(step: Step, steps: [Step]) -> Bool {
+  match step.trigger {
+    :always => step.round == 1
+    :positive(_) => any pool in steps { waits_on(step, pool) }
+    :pointed_to(grid) => step.round == 2 and every sample in step.samples {
+      is_in_line(sample, steps, grid, 'R') and is_in_line(sample, steps, grid, 'C')
+    }
+  }
+}
+
+pub spec fn can_be_followed(steps: [Step]) -> Bool {
+  every step in steps { can_be_reached(step, steps) }
+}
+
+// The same, but for the steps that start from this trigger in this round.
+spec fn can_be_followed_from(steps: [Step], round: Int, trigger: Trigger) -> Bool {
+  every step in steps {
+    (step.round == round and step.trigger == trigger) or any pool in steps { waits_on(step, pool) }
+  }
+}
+
 // Lists each pool before the steps that depend on it.
 pub fn steps_for(layout: Layout, samples: Count) -> List<Step> {
   claim covers(result, 1, samples + 1, layout.portions())
   claim starts(result, 1, samples + 1)
+  claim can_be_followed(result)
   claim every largest: Int {
     if layout.fits(largest) { pools_fit(result, largest) }
   }
@@ -78,6 +122,11 @@ fn pool_steps(first: Int, end: Int, sizes: [Count], round: Int, trigger: Trigger
   require 0 <= first <= end
   claim covers(result, first, end, sizes.size + 1)
   claim if trigger is :always { starts(result, first, end) }
+  claim can_be_followed_from(result, round, trigger)
+  claim every step in result {
+    every sample in step.samples { first <= sample < end }
+  }
+
   claim every step in result {
     if step.action is :mix(_) {
       sizes.size > 0 and step.samples.size <= min(sizes[0], end - first)
@@ -92,6 +141,11 @@ fn pool_steps(first: Int, end: Int, sizes: [Count], round: Int, trigger: Trigger
   while start < end {
     invariant first <= start <= end and covers(steps, first, start, sizes.size + 1)
     invariant if trigger is :always { starts(steps, first, start) }
+    invariant can_be_followed_from(steps, round, trigger)
+    invariant every step in steps {
+      every sample in step.samples { first <= sample < end }
+    }
+
     invariant pools_fit(steps, min(sizes[0], end - first))
 
     size = min(sizes[0], end - start)
@@ -117,11 +171,13 @@ fn grids_steps(end: Int, rows: Side, columns: Side) -> List<Step> {
   require end >= 1
   claim covers(result, 1, end, 3) and starts(result, 1, end)
   claim pools_fit(result, max(rows, columns))
+  claim can_be_followed(result)
 
   var steps = List<Step>(), start = 1, position = 1
   while start < end {
     invariant 1 <= start <= end and covers(steps, 1, start, 3) and starts(steps, 1, start)
     invariant pools_fit(steps, max(rows, columns))
+    invariant can_be_followed(steps)
 
     size = min(rows * columns, end - start)
     if size <= columns {
@@ -143,6 +199,7 @@ fn grid_steps(grid: Str, first: Int, end: Int, columns: Side) -> List<Step> {
   require 0 <= first <= end
   claim covers(result, first, end, 3) and starts(result, first, end)
   claim pools_fit(result, max((end - first).ceil_div(columns), columns))
+  claim can_be_followed(result)
 
   samples = numbers(first, end)
   var steps = List<Step>()
@@ -154,6 +211,10 @@ fn grid_steps(grid: Str, first: Int, end: Int, columns: Side) -> List<Step> {
     }
 
     invariant pools_fit(steps, columns)
+    invariant every step in steps { step.round == 1 and step.trigger is :always }
+    invariant every sample in first..end {
+      (sample - first) / columns >= row or is_in_line(sample, steps, grid, 'R')
+    }
 
     in_row = samples.filter(sample => (sample - first) / columns == row)
     proof row_is_short(first, end, columns, row)
@@ -173,6 +234,11 @@ fn grid_steps(grid: Str, first: Int, end: Int, columns: Side) -> List<Step> {
     }
 
     invariant pools_fit(steps, max((end - first).ceil_div(columns), columns))
+    invariant every step in steps { step.round == 1 and step.trigger is :always }
+    invariant every sample in first..end { is_in_line(sample, steps, grid, 'R') }
+    invariant every sample in first..end {
+      (sample - first) % columns >= column or is_in_line(sample, steps, grid, 'C')
+    }
 
     in_column = samples.filter(sample => (sample - first) % columns == column)
     proof column_is_short(first, end, columns, column)
