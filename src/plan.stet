@@ -80,6 +80,13 @@ pub fn make(request: Request) -> Plan {
       and sheet.covers(result.steps, 1, request.batch.samples + 1, request.portions)
   }
 
+  // The steps are the chosen layout's own, and there are none without a choice.
+  claim if result.chosen is some(chosen) {
+    sheet.carry_out(result.steps, chosen.layout, request.batch.samples)
+  } else {
+    result.steps.is_empty()
+  }
+
   // No step waits on a pool that isn't there, isn't tested before it, or lacks one of its samples.
   claim sheet.can_be_followed(result.steps)
 

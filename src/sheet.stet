@@ -1,6 +1,9 @@
 // Turns a layout into the steps that the technician follows. Samples are numbered from 1.
 import ./assay { Count }
-import ./layout { Layout, Side, splits_of }
+import ./layout {
+  Layout, Side, Use, block_start, grid_column, grid_row, splits_of, uses_in_grid, uses_in_grids,
+  uses_in_pools,
+}
 
 // When a step is carried out.
 pub type Trigger =
@@ -98,11 +101,36 @@ spec fn can_be_followed_from(steps: [Step], round: Int, trigger: Trigger) -> Boo
   }
 }
 
+spec fn use_in(step: Step) -> Use {
+  match step.action {
+    :mix(_) => :pooled(step.round, step.samples)
+    :each_alone => if step.trigger is :pointed_to(_) {
+      :alone_by_grid_rule
+    } else {
+      :alone(step.round)
+    }
+  }
+}
+
+// What the steps do with the sample, in order.
+spec fn uses_of(steps: [Step], sample: Int) -> [Use] {
+  steps.filter(step => step.samples.has(sample)).map(step => use_in(step))
+}
+
+// The steps do with each sample just what the layout does, and nothing with any other number.
+pub spec fn carry_out(steps: [Step], layout: Layout, samples: Int) -> Bool {
+  every sample: Int {
+    uses_of(steps, sample)
+      == if 1 <= sample <= samples { layout.uses_of(sample, samples) } else { [] }
+  }
+}
+
 // Lists each pool before the steps that depend on it.
 pub fn steps_for(layout: Layout, samples: Count) -> List<Step> {
   claim covers(result, 1, samples + 1, layout.portions())
   claim starts(result, 1, samples + 1)
   claim can_be_followed(result)
+  claim carry_out(result, layout, samples)
   claim every largest: Int {
     if layout.fits(largest) { pools_fit(result, largest) }
   }
@@ -123,6 +151,12 @@ fn pool_steps(first: Int, end: Int, sizes: [Count], round: Int, trigger: Trigger
   claim covers(result, first, end, sizes.size + 1)
   claim if trigger is :always { starts(result, first, end) }
   claim can_be_followed_from(result, round, trigger)
+  proved require trigger is not :pointed_to(_)
+  claim every sample: Int {
+    uses_of(result, sample)
+      == if first <= sample < end { uses_in_pools(sample, first, end, sizes, round) } else { [] }
+  }
+
   claim every step in result {
     every sample in step.samples { first <= sample < end }
   }
@@ -142,6 +176,16 @@ fn pool_steps(first: Int, end: Int, sizes: [Count], round: Int, trigger: Trigger
     invariant first <= start <= end and covers(steps, first, start, sizes.size + 1)
     invariant if trigger is :always { starts(steps, first, start) }
     invariant can_be_followed_from(steps, round, trigger)
+    invariant start == end or (start - first) % sizes[0] == 0
+    invariant every sample: Int {
+      uses_of(steps, sample)
+        == if first <= sample < start {
+          uses_in_pools(sample, first, end, sizes, round)
+        } else {
+          []
+        }
+    }
+
     invariant every step in steps {
       every sample in step.samples { first <= sample < end }
     }
@@ -150,6 +194,7 @@ fn pool_steps(first: Int, end: Int, sizes: [Count], round: Int, trigger: Trigger
 
     size = min(sizes[0], end - start)
     samples = numbers(start, start + size)
+    proof block_starts_at(start, first, sizes[0])
     if size == 1 {
       steps.push(Step { round, trigger, action: :each_alone, samples })
     } else {
@@ -171,6 +216,11 @@ fn grids_steps(end: Int, rows: Side, columns: Side) -> List<Step> {
   require end >= 1
   claim covers(result, 1, end, 3) and starts(result, 1, end)
   claim pools_fit(result, max(rows, columns))
+  claim every sample: Int {
+    uses_of(result, sample)
+      == if 1 <= sample < end { uses_in_grids(sample, end, rows, columns) } else { [] }
+  }
+
   claim can_be_followed(result)
 
   var steps = List<Step>(), start = 1, position = 1
@@ -178,8 +228,14 @@ fn grids_steps(end: Int, rows: Side, columns: Side) -> List<Step> {
     invariant 1 <= start <= end and covers(steps, 1, start, 3) and starts(steps, 1, start)
     invariant pools_fit(steps, max(rows, columns))
     invariant can_be_followed(steps)
+    invariant start == end or (start - 1) % (rows * columns) == 0
+    invariant every sample: Int {
+      uses_of(steps, sample)
+        == if 1 <= sample < start { uses_in_grids(sample, end, rows, columns) } else { [] }
+    }
 
     size = min(rows * columns, end - start)
+    proof block_starts_at(start, 1, rows * columns)
     if size <= columns {
       // These leftovers don't reach a second row, so there are no columns to pool.
       steps.append(pool_steps(start, start + size, [columns], 1, :always))
@@ -199,6 +255,11 @@ fn grid_steps(grid: Str, first: Int, end: Int, columns: Side) -> List<Step> {
   require 0 <= first <= end
   claim covers(result, first, end, 3) and starts(result, first, end)
   claim pools_fit(result, max((end - first).ceil_div(columns), columns))
+  claim every sample: Int {
+    uses_of(result, sample)
+      == if first <= sample < end { uses_in_grid(sample, first, end, columns) } else { [] }
+  }
+
   claim can_be_followed(result)
 
   samples = numbers(first, end)
@@ -211,6 +272,15 @@ fn grid_steps(grid: Str, first: Int, end: Int, columns: Side) -> List<Step> {
     }
 
     invariant pools_fit(steps, columns)
+    invariant every sample: Int {
+      uses_of(steps, sample)
+        == if first <= sample < end and (sample - first) / columns < row {
+          uses_in_grid(sample, first, end, columns)[..1]
+        } else {
+          []
+        }
+    }
+
     invariant every step in steps { step.round == 1 and step.trigger is :always }
     invariant every sample in first..end {
       (sample - first) / columns >= row or is_in_line(sample, steps, grid, 'R')
@@ -234,6 +304,15 @@ fn grid_steps(grid: Str, first: Int, end: Int, columns: Side) -> List<Step> {
     }
 
     invariant pools_fit(steps, max((end - first).ceil_div(columns), columns))
+    invariant every sample: Int {
+      uses_of(steps, sample)
+        == if first <= sample < end {
+          uses_in_grid(sample, first, end, columns)[..1 + Int((sample - first) % columns < column)]
+        } else {
+          []
+        }
+    }
+
     invariant every step in steps { step.round == 1 and step.trigger is :always }
     invariant every sample in first..end { is_in_line(sample, steps, grid, 'R') }
     invariant every sample in first..end {
@@ -247,6 +326,12 @@ fn grid_steps(grid: Str, first: Int, end: Int, columns: Side) -> List<Step> {
 
   steps.push(Step { round: 2, trigger: :pointed_to(grid), action: :each_alone, samples })
   steps
+}
+
+proof fn block_starts_at(start: Int, first: Int, size: Int) {
+  require size > 0, first <= start, (start - first) % size == 0
+  claim every sample in start..start + size { block_start(sample, first, size) == start }
+  claim (start + size - first) % size == 0
 }
 
 proof fn row_is_short(first: Int, end: Int, columns: Int, row: Int) {
