@@ -1,7 +1,7 @@
 // The ways to pool a batch of samples.
 import ./assay { Count }
 
-pub type Side = Size where it >= 2
+pub type Side = Count where it >= 2
 
 pub type Layout =
   // The pool size in each round, largest first. Only a positive pool goes on to the next round, and

@@ -5,6 +5,7 @@ import ./exact { Exact, at_most }
 import ./forecast { forecast_for }
 import ./layout { Layout }
 import ./sheet { Step }
+import ./sheet_rules
 
 pub data Request {
   batch: Batch,
@@ -76,22 +77,22 @@ pub fn make(request: Request) -> Plan {
 
   // No sample is left off the sheet, and none runs out of material.
   claim if result.chosen is not none {
-    sheet.starts(result.steps, 1, request.batch.samples + 1)
-      and sheet.covers(result.steps, 1, request.batch.samples + 1, request.portions)
+    sheet_rules.starts(result.steps, 1, request.batch.samples + 1)
+      and sheet_rules.covers(result.steps, 1, request.batch.samples + 1, request.portions)
   }
 
   // The steps are the chosen layout's own, and there are none without a choice.
   claim if result.chosen is some(chosen) {
-    sheet.carry_out(result.steps, chosen.layout, request.batch.samples)
+    sheet_rules.carry_out(result.steps, chosen.layout, request.batch.samples)
   } else {
     result.steps.is_empty()
   }
 
   // No step waits on a pool that isn't there, isn't tested before it, or lacks one of its samples.
-  claim sheet.can_be_followed(result.steps)
+  claim sheet_rules.can_be_followed(result.steps)
 
   // No pool on the sheet is larger than the error rates go.
-  claim sheet.pools_fit(result.steps, request.batch.assay.largest_pool())
+  claim sheet_rules.pools_fit(result.steps, request.batch.assay.largest_pool())
 
   // Division is the only arithmetic that rounds, and nothing that's compared goes through it.
   claim Exact.divided_by never called
