@@ -77,6 +77,27 @@ pub spec fn can_be_followed(steps: [Step]) -> Bool {
   every step in steps { can_be_reached(step, steps) }
 }
 
+// No two pools have the same name.
+pub spec fn names_differ(steps: [Step]) -> Bool {
+  every j in 0..steps.size {
+    every i in 0..j {
+      if steps[i].action is :mix(_) { steps[i].action != steps[j].action }
+    }
+  }
+}
+
+// The rule on a grid reads no row or column that has a sample from outside that grid.
+pub spec fn grids_are_apart(steps: [Step]) -> Bool {
+  every step in steps {
+    every line in steps {
+      if step.trigger is :pointed_to(grid)
+          and (is_line(line, grid, 'R') or is_line(line, grid, 'C')) {
+        every sample in line.samples { step.samples.has(sample) }
+      }
+    }
+  }
+}
+
 spec fn use_in(step: Step) -> Use {
   match step.action {
     :mix(_) => :pooled(step.round, step.samples)
@@ -93,9 +114,13 @@ pub spec fn uses_of(steps: [Step], sample: Int) -> [Use] {
   steps.filter(step => step.samples.has(sample)).map(step => use_in(step))
 }
 
-// The steps do with each sample just what the layout does, and nothing with any other number.
+pub spec fn none_is_empty(steps: [Step]) -> Bool {
+  every step in steps { step.samples.size > 0 }
+}
+
+// The steps do with each sample just what the layout does, and they do nothing else.
 pub spec fn carry_out(steps: [Step], layout: Layout, samples: Int) -> Bool {
-  every sample: Int {
+  none_is_empty(steps) and every sample: Int {
     uses_of(steps, sample)
       == if 1 <= sample <= samples { layout.uses_of(sample, samples) } else { [] }
   }

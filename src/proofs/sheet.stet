@@ -2,7 +2,15 @@
 part of sheet
 
 import ../layout { block_start, uses_in_grid, uses_in_grids, uses_in_pools }
-import ../sheet_rules { first_tests, is_in_line, own_tests, portions_taken, uses_of, waits_on }
+import ../sheet_rules {
+  first_tests, is_in_line, none_is_empty, own_tests, portions_taken, uses_of, waits_on,
+}
+
+spec fn are_within(steps: [Step], first: Int, end: Int) -> Bool {
+  every step in steps {
+    every sample in step.samples { first <= sample < end }
+  }
+}
 
 // Of the samples in `first..end`, the steps have put those before `done` in pools of these sizes.
 spec fn are_pools(
@@ -15,15 +23,14 @@ spec fn are_pools(
   trigger: Trigger,
 ) -> Bool {
   covers(steps, first, done, sizes.size + 1)
+    and none_is_empty(steps)
     and (if trigger is :always { starts(steps, first, done) })
     and (every step in steps {
       if step.action is :mix(_) {
         sizes.size > 0 and step.samples.size <= min(sizes[0], end - first)
       }
     })
-    and (every step in steps {
-      every sample in step.samples { first <= sample < end }
-    })
+    and are_within(steps, first, end)
     and (every step in steps {
       (step.round == round and step.trigger == trigger)
         or any pool in steps { waits_on(step, pool) }
@@ -37,6 +44,7 @@ spec fn are_pools(
 // Of the samples in `1..end`, the steps have put those before `done` in grids of this shape.
 spec fn are_grids(steps: [Step], done: Int, end: Int, rows: Side, columns: Side) -> Bool {
   covers(steps, 1, done, 3)
+    and none_is_empty(steps)
     and starts(steps, 1, done)
     and pools_fit(steps, max(rows, columns))
     and can_be_followed(steps)
@@ -49,6 +57,7 @@ spec fn are_grids(steps: [Step], done: Int, end: Int, rows: Side, columns: Side)
 // The steps are one whole grid.
 spec fn is_grid(steps: [Step], first: Int, end: Int, columns: Side) -> Bool {
   covers(steps, first, end, 3)
+    and none_is_empty(steps)
     and starts(steps, first, end)
     and pools_fit(steps, max((end - first).ceil_div(columns), columns))
     and can_be_followed(steps)
@@ -69,6 +78,8 @@ spec fn are_lines(
   columns_done: Int,
 ) -> Bool {
   pools_fit(steps, max((end - first).ceil_div(columns), columns))
+    and none_is_empty(steps)
+    and are_within(steps, first, end)
     and (every step in steps { step.round == 1 and step.trigger is :always })
     and every sample: Int {
       in_row = first <= sample < end and (sample - first) / columns < rows_done
