@@ -1,6 +1,6 @@
 // Compares the candidates, and chooses one.
 import ./batch { Batch, Forecast }
-import ./candidates { Kind }
+import ./candidates { Kind, is_candidate, kind_of }
 import ./exact { Exact, at_most }
 import ./forecast { forecast_for }
 import ./layout { Layout }
@@ -20,6 +20,8 @@ pub data Plan {
   chosen: Rated?,          // none if no candidate is acceptable
   steps: List<Step>,       // the chosen layout's sheet
 }
+
+pub spec fn Request.allows(self, layout: Layout) -> Bool { is_candidate(layout, @batch, @portions) }
 
 pub fn Request.candidates(self, kind: Kind) -> List<Layout> {
   candidates.candidates(kind, @batch, @portions)
@@ -55,22 +57,20 @@ pub spec fn is_rated_for(rated: Rated, request: Request) -> Bool {
 }
 
 pub fn make(request: Request) -> Plan {
-  // The choice comes with its own figures, meets the limit on misses, and has measured pool sizes.
+  // The choice is a candidate. It comes with its own figures, meets the limit on misses, and has
+  // measured pool sizes.
   claim if result.chosen is some(chosen) {
-    is_rated_for(chosen, request)
+    request.allows(chosen.layout)
+      and is_rated_for(chosen, request)
       and at_most(chosen.forecast.missed, request.max_missed)
       and chosen.layout.fits(request.batch.assay.largest_pool())
   }
 
   // If any candidate meets the limit, there's a choice, and it has no more expected tests.
-  claim every kind in Kind.all {
-    if request.candidates(kind) returns layouts {
-      every layout in layouts {
-        if forecast_for(layout, request.batch) returns rival {
-          if at_most(rival.missed, request.max_missed) {
-            result.chosen is some(chosen) and at_most(chosen.forecast.tests, rival.tests)
-          }
-        }
+  claim every layout: Layout {
+    if request.allows(layout) and forecast_for(layout, request.batch) returns rival {
+      if at_most(rival.missed, request.max_missed) {
+        result.chosen is some(chosen) and at_most(chosen.forecast.tests, rival.tests)
       }
     }
   }
@@ -102,6 +102,14 @@ pub fn make(request: Request) -> Plan {
 
   finalists = finalists_for(request)
   best = winner_among(finalists, request)
+  prove every layout: Layout {
+    if request.allows(layout) and forecast_for(layout, request.batch) returns rival {
+      best is some(winner) and is_no_worse(winner.forecast, rival, request.max_missed)
+    }
+  } by {
+    if request.allows(layout) { candidate_has_finalist(layout, finalists, request) }
+  }
+
   if best is some(rated) and request.accepts(rated) {
     Plan { finalists, chosen: rated, steps: sheet.steps_for(rated.layout, request.batch.samples) }
   } else {
@@ -111,14 +119,27 @@ pub fn make(request: Request) -> Plan {
 
 fn finalists_for(request: Request) -> List<Rated> {
   claim every finalist in result { is_usable(finalist, request) }
-  claim every kind in Kind.all { is_represented(kind, result, request) }
+  claim every kind: Kind { is_represented(kind, result, request) }
 
   var finalists = List<Rated>()
-  for kind in Kind.all {
-    if best_of(request.candidates(kind), request) is some(best) { finalists.push(best) }
+  for at, kind in Kind.all {
+    invariant every finalist in finalists { is_usable(finalist, request) }
+    invariant every earlier in Kind.all[..at] { is_represented(earlier, finalists, request) }
+
+    if best_of_kind(kind, request) is some(best) { finalists.push(best) }
   }
 
   finalists
+}
+
+fn best_of_kind(kind: Kind, request: Request) -> Rated? {
+  claim if result is some(best) {
+    is_usable(best, request) and leads_kind(best.forecast, kind, request)
+  } else {
+    has_no_candidates(kind, request)
+  }
+
+  best_of(request.candidates(kind), request)
 }
 
 fn winner_among(finalists: [Rated], request: Request) -> Rated? {
@@ -136,15 +157,39 @@ fn winner_among(finalists: [Rated], request: Request) -> Rated? {
 }
 
 spec fn is_usable(rated: Rated, request: Request) -> Bool {
-  is_rated_for(rated, request)
+  request.allows(rated.layout)
+    and is_rated_for(rated, request)
     and rated.layout.portions() <= request.portions
     and rated.layout.fits(request.batch.assay.largest_pool())
 }
 
+// The leader is no worse than any candidate of this kind.
+spec fn leads_kind(leader: Forecast, kind: Kind, request: Request) -> Bool {
+  opaque
+  every layout: Layout {
+    if kind_of(layout) == kind
+        and request.allows(layout)
+        and forecast_for(layout, request.batch) returns rival {
+      is_no_worse(leader, rival, request.max_missed)
+    }
+  }
+}
+
+spec fn has_no_candidates(kind: Kind, request: Request) -> Bool {
+  opaque
+  every layout: Layout { not (kind_of(layout) == kind and request.allows(layout)) }
+}
+
 // If this kind has any candidates, one of the finalists is no worse than all of them.
 spec fn is_represented(kind: Kind, finalists: [Rated], request: Request) -> Bool {
-  if request.candidates(kind) returns layouts {
-    layouts.is_empty() or any finalist in finalists { leads(finalist.forecast, layouts, request) }
+  has_no_candidates(kind, request)
+    or any finalist in finalists { leads_kind(finalist.forecast, kind, request) }
+}
+
+proof fn candidate_has_finalist(layout: Layout, finalists: [Rated], request: Request) {
+  require request.allows(layout), is_represented(kind_of(layout), finalists, request)
+  claim if forecast_for(layout, request.batch) returns rival {
+    any finalist in finalists { is_no_worse(finalist.forecast, rival, request.max_missed) }
   }
 }
 
