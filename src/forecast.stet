@@ -1,5 +1,5 @@
 // What to expect from a layout, by formulas. The tests compare them with following the sheet in
-// every way that a small batch can turn out.
+// every way that a small batch can turn out, and with a model of the sheet for a large one.
 import ./batch { Batch, Forecast }
 import ./grids
 import ./layout { Layout }

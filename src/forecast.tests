@@ -1,6 +1,7 @@
 import ./assay { Count }
 import ./exact { Exact, whole }
 import ./helpers { batch_of }
+import ./model
 import ./sheet { Step, Trigger }
 
 // Every size has its own rates, so that a formula can't use the wrong size unnoticed.
@@ -103,8 +104,15 @@ fn digits(forecast: Forecast) -> Text {
   "{forecast.tests} tests, {forecast.missed} missed, {forecast.false_alarms} false alarms"
 }
 
+fn expect_model_agrees(layout: Layout, batch: Batch) {
+  steps = sheet.steps_for(layout, batch.samples)
+  expect digits(forecast_for(layout, batch)) == digits(model.expected_from(steps, batch))
+}
+
+// The model has to agree with the enumeration too, which is why it's trusted on larger batches.
 fn expect_sheet_agrees(layout: Layout, batch: Batch) {
   expect digits(forecast_for(layout, batch)) == digits(by_enumeration(layout, batch))
+  expect_model_agrees(layout, batch)
 }
 
 test "every way to nest up to seven samples agrees, digit for digit, with following its sheet" {
@@ -144,4 +152,64 @@ test "a perfect test gives the textbook figure for a grid of 10 by 10" {
   retested = clear.complement().plus(clear.times(elsewhere.pow(2)))
   expect digits(forecast_for(:grid(10, 10), batch_of(300, "2%", "10,0,0")))
     == "{whole(60).plus(retested.times_int(300))} tests, 0 missed, 0 false alarms"
+}
+
+test "a full grid of 3 by 3 agrees, digit for digit, with following its sheet" {
+  set_time_limit(120s)
+  expect_sheet_agrees(:grid(3, 3), batch_of(9, "0.15", uneven_rates))
+}
+
+// Rates for each size up to 96. No two sizes have the same.
+fn rates_to_96() -> Text {
+  List
+    .filled_by(96, i => "{i + 1},0.{(3 * i + 5).zero_pad(3)},0.{(i * 7 % 97 + 1).zero_pad(3)}")
+    .join("\n")
+}
+
+test "every grid of up to 5 by 5 agrees with the model, however full it is" {
+  set_time_limit(120s)
+  (rows, columns) = (each(2..=5), each(2..=5))
+  samples = rows * columns + each(0..rows * columns)
+  expect_model_agrees(:grid(rows, columns), batch_of(samples, "0.15", uneven_rates))
+}
+
+test "grids for hundreds of samples agree with the model" {
+  set_time_limit(120s)
+  layout = each(Layout.grid(10, 10), :grid(8, 12), :grid(24, 4))
+  expect_model_agrees(layout, batch_of(377, "1.5%", rates_to_96()))
+}
+
+test "pools for hundreds of samples agree with the model" {
+  set_time_limit(120s)
+  layout = each(
+    Layout.pools([]),
+    :pools([9]),
+    :pools([96]),
+    :pools([12, 3]),
+    :pools([37, 11]),
+    :pools([81, 27, 9, 3]),
+    :pools([96, 48, 16, 8, 4, 2]),
+  )
+  expect_model_agrees(layout, batch_of(each(380, 384, 997), "1.5%", rates_to_96()))
+}
+
+type Samples = Int where 1 <= it <= 120
+type PoolSize = Int where 2 <= it <= 40
+type SmallSide = Int where 2 <= it <= 6
+type Percent = Int where 0 <= it <= 100
+
+test "the model agrees, whatever the rates" (
+  samples: Samples,
+  frequency: Percent,
+  rates: [(Percent, Percent); 6],
+  sizes: [PoolSize; 3],
+  rows: SmallSide,
+  columns: SmallSide,
+) {
+  set_time_limit(120s)
+  measured = [1, 2, 3, 5, 12, 40]
+  listed = List.filled_by(6, i => "{measured[i]},{rates[i].0}%,{rates[i].1}%").join("\n")
+  batch = batch_of(samples, "{frequency}%", listed)
+  expect_model_agrees(:pools(sizes.sorted().reversed().map(size => Count(size))), batch)
+  expect_model_agrees(:grid(rows, columns), batch)
 }
