@@ -1,6 +1,7 @@
 import ./assay { Count }
 import ./batch { Batch }
 import ./probability { Probability }
+import ./sheet { Action, Step, Trigger }
 
 pub fn probability(text: Str) -> Probability {
   Probability.read(text) else panic("that's a probability")
@@ -11,3 +12,46 @@ pub fn batch_of(samples: Count, frequency: Str, rows: Str) -> Batch {
   rates = assay.parse("pool_size,false_negative,false_positive\n{rows}") catch e { panic("{e}") }
   Batch { samples, frequency: probability(frequency), assay: rates }
 }
+
+// Reads the steps back from a printed sheet, as a technician would.
+pub fn steps_in(output: Str) -> List<Step> {
+  var steps = List<Step>(), round = 0, is_in_table = false
+  for line in output.lines() {
+    cells = line.split_text("  ").list().map(cell => copy cell.trim()).filter(cell => cell != "")
+    if line.strip_prefix("Round ") is some(digits) {
+      round = number(digits)
+    } else if cells.is_empty() or cells[0] == "When" {
+      is_in_table = not cells.is_empty()
+    } else if is_in_table {
+      [when, what, listed] = cells else panic("a step has three cells: {line}")
+      samples = listed.split(',').list().flat_map(item => samples_in(item.trim()))
+      steps.push(Step { round, trigger: trigger_in(when), action: action_in(what), samples })
+    }
+  }
+
+  steps
+}
+
+fn trigger_in(cell: Str) -> Trigger {
+  match cell.words().list() {
+    ["always"] => :always
+    ["if", tube, "is", "positive"] => :positive(tube)
+    ["by", "the", "rule", "on", grid] => :pointed_to(grid)
+    else => panic("{cell} doesn't say when")
+  }
+}
+
+fn action_in(cell: Str) -> Action {
+  match cell.words().list() {
+    ["pool", tube] => :mix(tube)
+    ["alone"] | ["each", "alone"] => :each_alone
+    else => panic("{cell} isn't a test")
+  }
+}
+
+fn samples_in(item: Str) -> List<Int> {
+  (first, last) = item.cut('-')
+  List.filled_by(number(last else first) - number(first) + 1, i => number(first) + i)
+}
+
+fn number(digits: Str) -> Int { digits.to_int() else panic("{digits} isn't a number") }

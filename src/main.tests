@@ -1,5 +1,7 @@
 // These tests run the real main on a simulated machine.
 import server/scenarios { CommandResult, run_command }
+import ./helpers { probability, steps_in }
+import ./model
 
 const example_rates: [u8] = embed "../examples/rates.csv"
 
@@ -200,5 +202,46 @@ test "a grid is chosen when the cheaper nested pools miss too many" with scenari
     expect output.contains("Chosen: grids of 10 x 10\n")
     counts = mentions(output, "")
     expect counts.size == 100 and every sample in 1..=100 { counts.get(sample) == 3 }
+  })
+}
+
+// Works out what to expect from the printed sheet alone, and compares that with the printed
+// figures. Returns the chosen layout's name.
+fn expect_figures_fit_sheet(samples: Count, frequency: Str, rest: Str) -> Text {
+  options = "--samples {samples} --frequency {frequency} --rates rates.csv --exact {rest}"
+  output = run_command(options).stdout
+  rates = assay.parse(example_rates.utf8_lossy()) catch e { panic("{e}") }
+  batch = Batch { samples, frequency: probability(frequency), assay: rates }
+  expected = model.expected_from(steps_in(output), batch)
+  expect output.contains("expected tests:         {expected.tests}\n")
+  expect output.contains("expected misses:        {expected.missed}\n")
+  expect output.contains("expected false alarms:  {expected.false_alarms}\n")
+  output.lines().filter_map(line => line.strip_prefix("Chosen: ")).join("")
+}
+
+test "the printed figures are what to expect from the printed sheet" with scenarios {
+  set_time_limit(120s)
+  with_tool(() => {
+    expect expect_figures_fit_sheet(380, "1.5%", "--material 3 --max-miss-rate 4%")
+      == "nested pools of 12 > 3"
+    expect expect_figures_fit_sheet(380, "1.5%", "--material 2 --max-miss-rate 4%")
+      == "simple pools of 9"
+    expect expect_figures_fit_sheet(381, "0.2%", "--material 5 --max-miss-rate 30%")
+      == "nested pools of 32 > 16 > 8 > 4"
+    expect expect_figures_fit_sheet(109, "5%", "--material 3 --max-miss-rate 6%")
+      == "grids of 10 x 11"
+  })
+}
+
+test "the printed figures fit the printed sheet for any batch" (
+  samples: Samples,
+  frequency: PerMille,
+  material: Material,
+  limit: Material,
+) with scenarios {
+  set_time_limit(120s)
+  with_tool(() => {
+    rest = "--material {material} --max-miss-rate {2 * limit}%"
+    _ = expect_figures_fit_sheet(samples, "0.{frequency.zero_pad(3)}", rest)
   })
 }

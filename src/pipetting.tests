@@ -1,3 +1,6 @@
+import ./helpers { steps_in }
+import ./layout { Layout }
+
 test "nested pools are listed round by round" {
   expect sheet_text(sheet.steps_for(:pools([5, 2]), 7)) == """
     Pipetting sheet
@@ -45,4 +48,19 @@ test "a grid comes with the rule for its retests" {
       if P1 is positive  each alone  7-8
 
     """
+}
+
+test "the printed sheet reads back as the same steps, round by round" {
+  (samples, a, b) = (each(1, 2, 7, 11, 24, 25, 131), each(2, 3, 5, 11), each(2, 4, 12))
+  layout = each(
+    Layout.pools([]),
+    :pools([a]),
+    :pools([a + b, a]),
+    :pools([2 * a * b, a * b, a]),
+    :grid(a, b),
+  )
+  steps = sheet.steps_for(layout, samples)
+  printed = sheet_text(steps)
+  expect steps_in(printed) == steps.sorted_by(step => step.round)
+  expect printed.count("In each grid") == Int(printed.contains("by the rule"))
 }
