@@ -41,3 +41,10 @@ test "hundredths and ten-thousandths agree with whole numbers" (a: i16, b: i16) 
   expect y.is_at_most(x) == (b <= Int(a) * 100)
   expect x.equals(whole(Int(a) * 100).hundredth().hundredth())
 }
+
+test "a number is printed as whole-number arithmetic rounds it" (millionths: u32) {
+  exact = whole(millionths).hundredth().hundredth().hundredth()
+  rounded = (Int(millionths) + 50) / 100
+  expect exact.to_fixed(4) == "{rounded / 10_000}.{(rounded % 10_000).zero_pad(4)}"
+  expect number(exact.text()).equals(exact)
+}

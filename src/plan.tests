@@ -66,6 +66,11 @@ test "no acceptable candidate is cheaper than the choice, whatever the rates" (
   if make(request).chosen is some(chosen) {
     expect acceptable.has(chosen)
     expect acceptable.all(rated => chosen.forecast.tests.is_at_most(rated.forecast.tests))
+
+    // Of those that tie in tests, it's the first that misses fewest.
+    tied = acceptable.filter(rated => rated.forecast.tests.equals(chosen.forecast.tests))
+    expect tied.all(rated => chosen.forecast.missed.is_at_most(rated.forecast.missed))
+    expect tied.first_where(rated => rated.forecast.missed.equals(chosen.forecast.missed)) == chosen
   } else {
     expect acceptable.is_empty()
   }
