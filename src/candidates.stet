@@ -71,8 +71,6 @@ fn pairs(largest: Count) -> List<Layout> {
 
   var layouts = List<Layout>()
   for first in 3..=largest {
-    invariant every layout: Layout { layouts.has(layout) == is_pair(layout, first - 1) }
-
     for second in 2..first {
       invariant every layout: Layout {
         layouts.has(layout)
@@ -94,8 +92,6 @@ fn long_runs(largest: Count) -> List<Layout> {
 
   var layouts = List<Layout>()
   for first in 2..=largest {
-    invariant every layout: Layout { layouts.has(layout) == is_long_run(layout, first - 1) }
-
     runs = even_splits(first)
     for at, sizes in runs {
       invariant every layout: Layout {
@@ -117,7 +113,6 @@ fn even_splits(first: Count) -> List<List<Count>> {
 
   var runs: List<List<Count>> = [[first]]
   for second in 2..=first / 2 {
-    invariant runs.size > 0 and runs[0] == [first]
     invariant every run: List<Count> {
       runs.has(run) == (is_run_from(run, first) and (run.size == 1 or run[1] < second))
     }
@@ -126,7 +121,6 @@ fn even_splits(first: Count) -> List<List<Count>> {
     rests = even_splits(second)
     spec earlier = runs
     for at, rest in rests {
-      invariant runs.size > 0 and runs[0] == [first]
       invariant every run: List<Count> {
         runs.has(run)
           == (earlier.has(run) or (run.size > 1 and run[0] == first and rests[..at].has(run[1..])))
@@ -154,10 +148,6 @@ fn grids(largest: Count, samples: Count) -> List<Layout> {
 
   var layouts = List<Layout>()
   for rows in 2..=largest {
-    invariant every layout: Layout {
-      layouts.has(layout) == is_grid_before(layout, largest, samples, rows, 2)
-    }
-
     for columns in 2..=min(largest, (samples - 1) / (rows - 1)) {
       invariant every layout: Layout {
         layouts.has(layout) == is_grid_before(layout, largest, samples, rows, columns)

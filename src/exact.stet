@@ -53,8 +53,6 @@ pub fn parse(text: Str) -> Exact? {
 
     prove (before_point.bytes + fraction.bytes)[..before_point.size + shorter.size]
       == before_point.bytes + shorter.bytes
-    prove value_of_digits(before_point.bytes + fraction.bytes, 10)
-      == 10 * value_of_digits(before_point.bytes + shorter.bytes, 10)
     fraction = shorter
   }
 

@@ -123,7 +123,6 @@ fn finalists_for(request: Request) -> List<Rated> {
 
   var finalists = List<Rated>()
   for at, kind in Kind.all {
-    invariant every finalist in finalists { is_usable(finalist, request) }
     invariant every earlier in Kind.all[..at] { is_represented(earlier, finalists, request) }
 
     if best_of_kind(kind, request) is some(best) { finalists.push(best) }
@@ -209,8 +208,6 @@ fn best_of(layouts: [Layout], request: Request) -> Rated? {
     rated = request.rate(layout)
     if best is some(leader) {
       if not beats(rated, leader, request) { continue }
-
-      proof lead_passes_on(rated.forecast, leader.forecast, layouts[..at], request)
     }
 
     proof leads_one_more(rated.forecast, layouts, at, rated, request)
@@ -231,11 +228,6 @@ proof fn leads_one_more(
   require leads(leader, layouts[..at], request)
   require is_no_worse(leader, next.forecast, request.max_missed)
   claim leads(leader, layouts[..at + 1], request)
-}
-
-proof fn lead_passes_on(winner: Forecast, leader: Forecast, layouts: [Layout], request: Request) {
-  require leads(leader, layouts, request), is_no_worse(winner, leader, request.max_missed)
-  claim leads(winner, layouts, request)
 }
 
 fn beats(rival: Rated, leader: Rated, request: Request) -> Bool {

@@ -31,10 +31,6 @@ pub fn steps_for(layout: Layout, samples: Count) -> List<Step> {
     if layout.fits(largest) { pools_fit(result, largest) }
   }
 
-  prove every largest: Int {
-    if layout is :pools(sizes) and layout.fits(largest) and sizes.size > 0 { sizes[0] <= largest }
-  }
-
   match layout {
     :pools(sizes) => pool_steps(1, samples + 1, sizes, 1, :always)
     :grid(rows, columns) => grids_steps(samples + 1, rows, columns)

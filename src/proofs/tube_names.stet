@@ -20,8 +20,6 @@ proof fn number_is_kept(stem: [u8], number: Int) {
   claim every name: List<u8> {
     if (stem + decimal(number) + ['.']).is_prefix_of(name) { number_after(stem, name) == number }
   }
-
-  decimal_back(number)
 }
 
 // Each pool's name begins with the stem.
