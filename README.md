@@ -38,21 +38,37 @@ The file of rates is CSV. A row gives the chance that a pool with a carrier test
 The exit code is 0 for a plan, 1 if no layout is acceptable, 2 for a bad option or file, and 3 if the output couldn't be written.
 
 ## The candidates
+A candidate needs no more portions than there are, and names no pool that's larger than the batch or than the rates go.
+
 - **Individual tests** take one portion.
-- **Simple pools** of every size. A positive pool's samples are tested alone. Two portions.
-- **Nested pools** of any two sizes, or of more sizes that each divide the one before. A positive pool is split into pools of the next size, and finally its samples are tested alone. One portion for each round.
-- **Grids** of every shape that the batch reaches the last row of. Each row and column is a pool, and a sample is tested alone if both of its pools are positive. If only rows or only columns are positive, all of their samples are. Three portions.
+- **Simple pools** of every size from 2. A positive pool's samples are tested alone. Two portions.
+- **Nested pools** of any two sizes, or of more sizes that each divide the one before. The sizes get smaller, and the last is at least 2. A positive pool is split into pools of the next size, and finally its samples are tested alone. One portion for each round.
+- **Grids** of every shape from 2 x 2 that the batch reaches the last row of. Each row and column is a pool, and a sample is tested alone if both of its pools are positive. If only rows or only columns are positive, all of their samples are. Three portions.
 
 The figures assume that samples carry the marker independently, and that tests err independently. They're worked out in exact decimals, and rounded only for printing. Hundreds of samples in pools of up to 96 take under a second. The time grows quickly with the largest pool, to about 35 seconds for 1,000 samples in pools of up to 1,000.
 
 ## What's proved, and what's tested
-Proved, for every run that reaches an answer:
-- The chosen layout's steps have every sample and no other. Each sample is in a step that's always carried out, and in exactly one that can test it alone.
-- No sample is in more steps than it has portions, and those portions fit in its material.
-- By the figures that are worked out, the chosen layout meets the limit on misses, and no candidate that meets it has fewer expected tests. If any candidate meets it, one is chosen.
-- The chosen layout names no pool size above the largest in the rates.
+`stet prove --list-claims` lists the claims. They cover every run that reaches an answer. That a run does reach one, without a panic or running out of memory, is only tested.
+
+Proved of the choice:
+- It's made for the samples, frequency, material and rates that were read. Its limit lets through just the layouts that meet every limit you gave.
+- By the figures that are worked out, the chosen layout meets that limit, and no candidate that meets it has fewer expected tests. If any candidate meets it, one is chosen. The candidates are all of those described above, and no others.
+
+Proved of the steps that the sheet is printed from:
+- They're the chosen layout's own. Each sample goes into just the pools that the layout gives it, in the right rounds, and no step is empty.
+- They have every sample and no other. Each sample is in a step that's always carried out, and is listed exactly once to be tested alone.
+- No sample is listed more often than its material has portions, even within one step.
+- A step that waits on a pool names one that's tested in the round before, and that has all of the step's samples. A grid's retest comes after a row and a column for each of its samples.
+- No two pools have the same name, and a grid's rows and columns have only that grid's samples.
+- No pool has more samples than the largest size in the rates.
+
+Proved of the numbers:
+- A rate or a limit that's accepted has exactly the value that you wrote, and a rate is from 0 to 1.
+- Looking up a pool size gives the row for that size, or else for the next larger one.
+- Sums, differences, products, powers and comparisons are exact. Only division rounds, and it isn't used to work out the figures or to choose.
 
 Only tested:
-- The figures themselves. For batches of up to seven samples in pools, or eight in grids, they agree digit for digit with following the steps for every set of carriers and every test result. Larger ones are compared with textbook cases.
-- That the list of candidates is complete, how ties are broken, and that no step's pool is larger than its layout says.
-- Reading the options and the rates, turning a miss rate into a limit, and printing the table and the steps.
+- The formulas for the figures, so it isn't proved that they're what you should expect from the sheet. They're compared digit for digit, with imperfect tests, in two ways. One follows the steps for every set of carriers and every test result, for up to seven samples in pools, eight in grids, and a full grid of 3 x 3. The other is a separate model that reads only the steps. It's tried on pools for up to 997 samples, on grids of 10 x 10, 8 x 12 and 24 x 4 for 377, and on generated rates and layouts.
+- Printing the table and the sheet. The printed sheet is read back and compared with the steps, and the chosen layout's printed figures with what the model expects from that sheet.
+- How ties are broken, and which layout is shown for a kind that misses too many.
+- Splitting up the command line and the CSV, reading whole numbers and amounts, which inputs are refused, and the exit codes.
