@@ -142,6 +142,17 @@ test "a bad option is refused" with scenarios {
   })
 }
 
+test "a limit on the share of carriers missed is refused if none are expected" with scenarios {
+  with_tool(() => {
+    // Pools of 32 would miss 15% of any carriers, though that's 0 of the 0 that are expected.
+    options = "--samples 380 --rates rates.csv --material 3 --max-miss-rate 1%"
+    for rest in ["--frequency 0", "--frequency 0.00%", "--frequency 0 --max-missed 1"] {
+      expect refusal("{options} {rest}")
+        == "poolplan: --max-miss-rate needs a --frequency above 0, however small (see --help)"
+    }
+  })
+}
+
 test "a bad file of rates is refused, with the place" with scenarios {
   with_tool(() => {
     options = "--samples 9 --frequency 1% --material 3 --max-missed 1 --rates"
