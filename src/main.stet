@@ -83,6 +83,14 @@ fn max_missed(options: Options, batch: Batch) -> Exact {
 fn request_for(options: Options, take assay: Assay) -> Request {
   claim is_as_asked(result, options) and result.batch.assay == old assay
 
+  // A layout that misses a larger share of the carriers than was allowed never gets through.
+  claim every share: Exact {
+    if options.max_miss_rate is some(rate)
+        and result.batch.share_of_carriers(share) returns missed {
+      if at_most(missed, result.max_missed) { at_most(share, rate.value) }
+    }
+  }
+
   batch = Batch { samples: options.samples, frequency: options.frequency, assay }
   portions = material.portions_in(options.material, options.portion)
   Request { batch, portions, max_missed: max_missed(options, batch) }
