@@ -24,7 +24,7 @@ Portions is the most that any sample gives. Tests, Missed and False alarms are e
 | `--frequency RATE` | The share expected to carry the marker. Write any rate as `0.015` or `1.5%`. |
 | `--rates FILE` | The test's error rates, as below. |
 | `--material AMOUNT`, `--portion AMOUNT` | How much there is of each sample, and how much one test takes, in the same unit and to at most six places. Without `--portion`, the material is a number of tests. |
-| `--max-miss-rate RATE`, `--max-missed NUMBER` | The limit on misses, as a share of the carriers or as an expected number. Give either or both. |
+| `--max-miss-rate RATE`, `--max-missed NUMBER` | The limit on misses, as a share of the carriers or as an expected number. Give either or both. A share needs a frequency above 0, so if you expect no carriers, give a small one such as `0.01%`. |
 | `--all` | List every candidate. |
 | `--exact` | Print every digit of the chosen layout's expected tests, misses and false alarms. |
 
@@ -51,7 +51,7 @@ The figures assume that samples carry the marker independently, and that tests e
 `stet prove --list-claims` lists the claims. They cover every run that reaches an answer. That a run does reach one, without a panic or running out of memory, is only tested.
 
 Proved of the choice:
-- It's made for the samples, frequency, material and rates that were read. Its limit lets through just the layouts that meet every limit you gave.
+- It's made for the samples, frequency, material and rates that were read. Its limit lets through just the layouts that meet every limit you gave, and never one that misses a larger share of the carriers than `--max-miss-rate`.
 - By the figures that are worked out, the chosen layout meets that limit, and no candidate that meets it has fewer expected tests. If any candidate meets it, one is chosen. The candidates are all of those described above, and no others.
 
 Proved of the steps that the sheet is printed from:

@@ -48,6 +48,21 @@ pub spec fn is_within_share(count: Exact, share: Exact, frequency: Exact, sample
 
 // The number of carriers that's this share of those expected.
 pub fn Batch.share_of_carriers(self, share: Exact) -> Exact {
+  // If any carriers are expected, it's within just those shares that are no smaller.
+  claim every other: Exact {
+    if @frequency.value.numerator() > 0 {
+      is_within_share(result, other, @frequency.value, @samples) == at_most(share, other)
+    }
+  } by {
+    exact.scaling_keeps_order(
+      result,
+      share,
+      other,
+      @frequency.value.numerator() * @samples,
+      @frequency.value.denominator(),
+    )
+  }
+
   claim every count: Exact {
     at_most(count, result) == is_within_share(count, share, @frequency.value, @samples)
   }

@@ -164,6 +164,23 @@ pub proof fn orders_as_fraction(limit: Exact, numerator: Int, denominator: Int) 
   }
 }
 
+// Two numbers stay in the same order if both are multiplied by a positive `top` / `bottom`.
+pub proof fn scaling_keeps_order(scaled: Exact, a: Exact, b: Exact, top: Int, bottom: Int) {
+  require top > 0, bottom > 0, scaled.is_fraction(a.numerator() * top, a.denominator() * bottom)
+  claim scaled.is_at_most_fraction(b.numerator() * top, b.denominator() * bottom) == at_most(a, b)
+
+  // Cross-multiplied, the two differences are positive multiples of each other.
+  gap = b.numerator() * a.denominator() - a.numerator() * b.denominator()
+  scaled_gap =
+    b.numerator() * top * scaled.denominator() - scaled.numerator() * b.denominator() * bottom
+  have_same_sign(gap, top * scaled.denominator(), scaled_gap, a.denominator())
+}
+
+proof fn have_same_sign(a: Int, a_factor: Int, b: Int, b_factor: Int) {
+  require a_factor > 0, b_factor > 0, a * a_factor == b * b_factor
+  claim (a >= 0) == (b >= 0)
+}
+
 pub proof fn order_is_transitive(a: Exact, b: Exact, c: Exact) {
   about at_most(a, b), at_most(b, c)
   claim if at_most(a, b) and at_most(b, c) { at_most(a, c) }

@@ -5,7 +5,7 @@ import system
 import ./assay { Assay, Count }
 import ./batch { Batch, is_within_share }
 import ./comparison
-import ./exact { Exact, at_most }
+import ./exact { Exact, at_most, whole }
 import ./material { Amount }
 import ./pipetting
 import ./plan { Plan, Request }
@@ -25,7 +25,10 @@ data Options {
   exact: Bool,                  // print every digit of the chosen layout's figures
 }
   where max_miss_rate is not none or max_missed is not none,
-    "--max-miss-rate or --max-missed is needed"
+    "--max-miss-rate or --max-missed is needed",
+    // Any share of no carriers is none, so every layout would meet the limit.
+    max_miss_rate is none or not frequency.value.equals(whole(0)),
+    "--max-miss-rate needs a --frequency above 0, however small"
 
 Options is cli.Cli {
   samples as "--samples N",

@@ -115,7 +115,7 @@ test "--exact prints every digit" with scenarios {
 
 test "a rate among no samples is a dash" with scenarios {
   with_tool(() => {
-    options = "--samples 1 --rates rates.csv --material 1 --max-miss-rate 1%"
+    options = "--samples 1 --rates rates.csv --material 1 --max-missed 0.01"
     expect run_command("{options} --frequency 0").stdout.lines()[5].words().list()[2..]
       == ["1", "1.0000", "0.0000", "-", "0.0020", "0.2000%", "chosen"]
     expect run_command("{options} --frequency 1").stdout.lines()[5].words().list()[2..]
@@ -150,6 +150,9 @@ test "a limit on the share of carriers missed is refused if none are expected" w
       expect refusal("{options} {rest}")
         == "poolplan: --max-miss-rate needs a --frequency above 0, however small (see --help)"
     }
+
+    output = run_command("{options} --frequency 0.0001%").stdout
+    expect output.contains("Chosen: grids of 12 x 16\n")
   })
 }
 
@@ -186,6 +189,11 @@ type Samples = Int where 1 <= it <= 150
 type Material = Int where 1 <= it <= 5
 type PerMille = Int where 0 <= it <= 150
 
+// A limit of this share of the carriers. At a frequency of 0, it has to be given as a number.
+fn limit_of(percent: Int, frequency: PerMille) -> Text {
+  if frequency == 0 { "--max-missed 0" } else { "--max-miss-rate {percent}%" }
+}
+
 test "the printed sheet has every sample, and never more often than its material allows" (
   samples: Samples,
   frequency: PerMille,
@@ -193,7 +201,7 @@ test "the printed sheet has every sample, and never more often than its material
 ) with scenarios {
   with_tool(() => {
     options = "--samples {samples} --frequency 0.{frequency.zero_pad(3)} --material {material}"
-    output = run_command("{options} --rates rates.csv --max-miss-rate 10%").stdout
+    output = run_command("{options} --rates rates.csv {limit_of(10, frequency)}").stdout
     (all, at_first, alone) =
       (mentions(output, ""), mentions(output, "always"), mentions(output, "alone"))
     expect all.size == samples
@@ -252,7 +260,7 @@ test "the printed figures fit the printed sheet for any batch" (
 ) with scenarios {
   set_time_limit(120s)
   with_tool(() => {
-    rest = "--material {material} --max-miss-rate {2 * limit}%"
+    rest = "--material {material} {limit_of(2 * limit, frequency)}"
     _ = expect_figures_fit_sheet(samples, "0.{frequency.zero_pad(3)}", rest)
   })
 }
