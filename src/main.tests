@@ -142,6 +142,23 @@ test "a bad option is refused" with scenarios {
   })
 }
 
+test "an option that's given twice is refused, so that neither value is ignored" with scenarios {
+  with_tool(() => {
+    options = "{batch_of_380} --material 2 --portion 1 --max-miss-rate 1% --max-missed 0.1"
+    for (name, value) in [
+      ("--max-miss-rate", "50%"),
+      ("--max-missed", "9"),
+      ("--material", "5"),
+      ("--portion", "0.1"),
+      ("--samples", "96"),
+      ("--frequency", "5%"),
+      ("--rates", "rates.csv"),
+    ] {
+      expect refusal("{options} {name} {value}") == "poolplan: {name} was given twice (see --help)"
+    }
+  })
+}
+
 test "a limit on the share of carriers missed is refused if none are expected" with scenarios {
   with_tool(() => {
     // Pools of 32 would miss 15% of any carriers, though that's 0 of the 0 that are expected.
