@@ -28,6 +28,8 @@ Portions is the most that any sample gives. Tests, Missed and False alarms are e
 | `--all` | List every candidate. |
 | `--exact` | Print every digit of the chosen layout's expected tests, misses and false alarms. |
 
+An option that's given twice is refused.
+
 The file of rates is CSV. A row gives the chance that a pool with a carrier tests negative, which is where dilution shows, and the chance that a pool without one tests positive. A size that isn't listed takes the rates of the next larger one, and no pool is larger than the largest listed.
 
     pool_size,false_negative,false_positive

@@ -143,7 +143,7 @@ fn run(options: Options) {
 }
 
 fn main() -> u8 {
-  options = cli.read<Options>("poolplan") catch e { return cli.report(e) }
+  options = cli.read<Options>("poolplan", reject_repeats: true) catch e { return cli.report(e) }
   run(options) catch failure {
     return io.report(failure.exit_code, "poolplan: {system.unquoted_line(failure.message)}")
   }
