@@ -50,6 +50,12 @@ test "a grid comes with the rule for its retests" {
     """
 }
 
+test "a row or a column of one sample can't be mistaken for that sample's own test" {
+  printed = sheet_text(sheet.steps_for(:grid(4, 4), 85))
+  expect printed.contains("always  pool G6.C2  82\n")
+  expect printed.contains("A pool of one sample doesn't count as testing it alone.")
+}
+
 test "the printed sheet reads back as the same steps, round by round" {
   (samples, a, b) = (each(1, 2, 7, 11, 24, 25, 131), each(2, 3, 5, 11), each(2, 4, 12))
   layout = each(
