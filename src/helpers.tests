@@ -13,8 +13,10 @@ pub fn batch_of(samples: Count, frequency: Str, rows: Str) -> Batch {
   Batch { samples, frequency: probability(frequency), assay: rates }
 }
 
-// Reads the steps back from a printed sheet, as a technician would.
+// Reads the steps back from a printed sheet, as a technician would. To them, a sample that's in a
+// tube by itself is tested alone, unless the sheet says otherwise.
 pub fn steps_in(output: Str) -> List<Step> {
+  has_pools_of_one = output.contains("A pool of one sample doesn't count as testing it alone.")
   var steps = List<Step>(), round = 0, is_in_table = false
   for line in output.lines() {
     cells = line.split_text("  ").list().map(cell => copy cell.trim()).filter(cell => cell != "")
@@ -25,7 +27,9 @@ pub fn steps_in(output: Str) -> List<Step> {
     } else if is_in_table {
       [when, what, listed] = cells else panic("a step has three cells: {line}")
       samples = listed.split(',').list().flat_map(item => samples_in(item.trim()))
-      steps.push(Step { round, trigger: trigger_in(when), action: action_in(what), samples })
+      labeled = action_in(what)
+      action = if samples.size > 1 or has_pools_of_one { labeled } else { Action.each_alone }
+      steps.push(Step { round, trigger: trigger_in(when), action, samples })
     }
   }
 
