@@ -18,4 +18,4 @@
 - Of two acceptable layouts with the same expected tests, the one with fewer misses wins. If those tie too, the first in the order that `--all` prints wins.
 - If a leftover pool is no larger than the next round's pools, it skips that round's size, so the same mixture is never tested twice. A leftover of one sample is tested alone, once.
 - A leftover grid keeps the full grid's width, and is filled row by row. Leftovers that fit in one row make a simple pool.
-- In a leftover grid, a row or a column that has just one sample is still a pool, so that sample may be tested by itself twice.
+- In a leftover grid, a row or a column that has just one sample is still a pool, and the sheet says so. That sample may be tested by itself twice, and only the retest can call it a carrier.

@@ -9,6 +9,9 @@ const instructions = """
 
   """
 
+// A leftover grid can have a row or a column of just one sample.
+const pool_of_one_rule = "  A pool of one sample doesn't count as testing it alone.\n"
+
 const grid_rule = """
   In each grid, retest just the samples whose row (R) and column (C) are both positive.
   If a grid has positive rows but no positive column, retest all of those rows' samples.
@@ -17,6 +20,10 @@ const grid_rule = """
 
 pub fn sheet_text(steps: [Step]) -> Text {
   var sections: List<Text> = [instructions]
+  if steps.any(step => step.action is :mix(_) and step.samples.size == 1) {
+    sections[0].add(pool_of_one_rule)
+  }
+
   in_order = steps.sorted_by(step => step.round)
   for round in in_order.chunks_by(step => step.round) { sections.push(round_text(round)) }
   sections.join("\n")
