@@ -1,3 +1,4 @@
+import tasks
 import ./helpers { batch_of }
 
 fn request_for(batch: Batch, portions: Size, max_missed: Str) -> Request {
@@ -42,6 +43,12 @@ test "a kind with no acceptable layout is shown by the one that misses fewest" {
   plan = make(request_for(batch_of(100, "1%", "1,1%,0\n4,10%,0\n20,30%,0"), 2, "0"))
   expect plan.chosen is none
   expect plan.finalists.map(finalist => finalist.layout) == [:pools([]), :pools([3])]
+}
+
+test "thousands of samples with little material are planned in little memory" {
+  limits = tasks.Limits { memory: 32 << 20 }
+  chosen = tasks.isolated(limits: limits, () => choice(batch_of(3000, "1%", "3000,0,0"), 1, "0"))
+  expect chosen == :pools([])
 }
 
 type Few = Int where 1 <= it <= 30
