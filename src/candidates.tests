@@ -1,3 +1,4 @@
+import tasks
 import ./helpers { batch_of }
 
 fn listed(kind: Kind, samples: Count, largest: Count, portions: Size) -> List<Layout> {
@@ -39,4 +40,15 @@ test "nested layouts are the pairs of sizes, and the longer runs that divide eve
 test "a grid has no empty row, and no line that's too long" {
   expect listed(:grid, 7, 4, 3)
     == [:grid(2, 2), :grid(2, 3), :grid(2, 4), :grid(3, 2), :grid(3, 3), :grid(4, 2)]
+}
+
+test "no kind takes memory for layouts that there's too little material for" {
+  (kind, portions) = (each(Kind.all), each(0..=2))
+  limits = tasks.Limits { memory: 8 << 20 }
+  count = tasks.isolated(limits: limits, () => listed(kind, 50_000, 50_000, portions).size)
+  expect count == match kind {
+    :individual if portions >= 1 => 1
+    :simple if portions >= 2 => 49_999
+    else => 0
+  }
 }
