@@ -49,6 +49,7 @@ pub fn candidates(kind: Kind, batch: Batch, portions: Int) -> List<Layout> {
   layouts: List<Layout> = match kind {
     :individual => [:pools([])]
     :simple => List.filled_by(largest - 1, i => Layout.pools([i + 2]))
+    :nested | :grid if portions < 3 => []  // There may be millions, and none would be kept.
     :nested => pairs(largest) + long_runs(largest)
     :grid => grids(largest, batch.samples)
   }
