@@ -248,5 +248,9 @@ pub Exact is Shown {
 pub Exact is FromText {
   misfit = "must be a number that isn't negative, such as 0.5"
 
-  fn read(text: Str) -> Exact? { parse(text) }
+  fn read(text: Str) -> Exact? {
+    claim if result is some(number) { number.is_written_as(text) }
+
+    parse(text)
+  }
 }
