@@ -23,3 +23,14 @@ test "rates that are missing or ambiguous are refused" {
   expect parse("{header}1,1%,\n") fails csv.RecordError { column: "false_positive", line: 2, .. }
   expect parse("pool_size,false_negative\n1,1%\n") fails csv.RecordError { .. }
 }
+
+test "every row of a long file is kept, whatever the order" {
+  // 385 and 101 have no common factor, so this lists each size from 1 to 384 once.
+  sizes = List.filled_by(384, i => (i + 1) * 101 % 385)
+  assay = parse(header + sizes.map(size => "{size},0.{size}1,0.0{size}3\n").join(""))
+  expect assay.largest_pool() == 384
+  for size in 1..=384 {
+    rates = assay.rates_at(size)
+    expect "{rates.false_negative.value} {rates.false_positive.value}" == "0.{size}1 0.0{size}3"
+  }
+}
