@@ -13,13 +13,18 @@ pub fn batch_of(samples: Count, frequency: Str, rows: Str) -> Batch {
   Batch { samples, frequency: probability(frequency), assay: rates }
 }
 
+// The cells in one line of a printed table.
+pub fn cells_in(line: Str) -> List<Text> {
+  line.split_text("  ").list().map(cell => copy cell.trim()).filter(cell => cell != "")
+}
+
 // Reads the steps back from a printed sheet, as a technician would. To them, a sample that's in a
 // tube by itself is tested alone, unless the sheet says otherwise.
 pub fn steps_in(output: Str) -> List<Step> {
   has_pools_of_one = output.contains("A pool of one sample doesn't count as testing it alone.")
   var steps = List<Step>(), round = 0, is_in_table = false
   for line in output.lines() {
-    cells = line.split_text("  ").list().map(cell => copy cell.trim()).filter(cell => cell != "")
+    cells = cells_in(line)
     if line.strip_prefix("Round ") is some(digits) {
       round = number(digits)
     } else if cells.is_empty() or cells[0] == "When" {

@@ -49,6 +49,8 @@ test "less material leaves fewer layouts" with scenarios {
     expect chosen_for("--material 0.3 --portion 0.1 --max-missed 9").starts_with("nested")
     expect chosen_for("--material 119.9 --portion 40 --max-missed 9") == "simple pools of 9"
     expect chosen_for("--material 1 --max-missed 9") == "individual tests"
+    expect run_command("{batch_of_380} --material 1 --max-missed 9").stdout
+      .contains("There isn't enough material to pool")
     expect run_command("{batch_of_380} --material 2 --max-missed 9").stdout
       .contains("There isn't enough material for nested pools or grids")
     expect run_command("{batch_of_380} --material 39 --portion 40 --max-missed 9")
