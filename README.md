@@ -28,7 +28,7 @@ Portions is the most that any sample gives. Tests, Missed and False alarms are e
 | `--all` | List every candidate. |
 | `--exact` | Print every digit of the chosen layout's expected tests, misses and false alarms. |
 
-An option that's given twice is refused.
+An option that takes a value is refused if it's given twice.
 
 The file of rates is CSV. A row gives the chance that a pool with a carrier tests negative, which is where dilution shows, and the chance that a pool without one tests positive. A size that isn't listed takes the rates of the next larger one, and no pool is larger than the largest listed.
 
@@ -37,7 +37,7 @@ The file of rates is CSV. A row gives the chance that a pool with a carrier test
     8,1.5%,0.3%
     16,4%,0.4%
 
-The exit code is 0 for a plan, 1 if no layout is acceptable, 2 for a bad option or file, and 3 if the output couldn't be written.
+The exit code is 0 for a plan, 1 if no layout is acceptable, 2 for a bad option or file, and 3 if the output couldn't be written. A closed pipe, as with `| head`, ends it quietly with 141.
 
 ## The candidates
 A candidate needs no more portions than there are, and names no pool that's larger than the batch or than the rates go.
@@ -47,7 +47,7 @@ A candidate needs no more portions than there are, and names no pool that's larg
 - **Nested pools** of any two sizes, or of more sizes that each divide the one before. The sizes get smaller, and the last is at least 2. A positive pool is split into pools of the next size, and finally its samples are tested alone. One portion for each round.
 - **Grids** of every shape from 2 x 2 that the batch reaches the last row of. Each row and column is a pool, and a sample is tested alone if both of its pools are positive. If only rows or only columns are positive, all of their samples are. Three portions.
 
-The figures assume that samples carry the marker independently, and that tests err independently. They're worked out in exact decimals, and rounded only for printing. Hundreds of samples in pools of up to 96 take under a second. The time grows quickly with the largest pool, to about 35 seconds for 1,000 samples in pools of up to 1,000.
+The figures assume that samples carry the marker independently, and that tests err independently. They're worked out in exact decimals, and rounded only for printing. Hundreds of samples in pools of up to 96 take under a second. The time grows quickly with the largest pool, to about 35 seconds for 1,000 samples in pools of up to 1,000. Rates with 15 digits, as a spreadsheet may write them, take several times as long.
 
 ## What's proved, and what's tested
 `stet prove --list-claims` lists the claims. They cover every run that reaches an answer. That a run does reach one, without a panic or running out of memory, is only tested.
