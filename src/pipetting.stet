@@ -24,7 +24,7 @@ pub fn sheet_text(steps: [Step]) -> Text {
     sections[0].add(pool_of_one_rule)
   }
 
-  in_order = steps.sorted_by(step => step.round)
+  in_order = sheet.by_round(steps)
   for round in in_order.chunks_by(step => step.round) { sections.push(round_text(round)) }
   sections.join("\n")
 }

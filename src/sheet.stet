@@ -37,6 +37,9 @@ pub fn steps_for(layout: Layout, samples: Count) -> List<Step> {
   }
 }
 
+// The order in which the sheet is printed.
+pub fn by_round(steps: [Step]) -> List<Step> { steps.sorted_by(step => step.round) }
+
 // Divides the samples in `first..end` into pools of the first size, and those by the later sizes.
 fn pool_steps(first: Int, end: Int, sizes: [Count], round: Int, trigger: Trigger) -> List<Step> {
   require 0 <= first <= end

@@ -1,0 +1,67 @@
+// Turns the sheet's steps into separate tests, each of which takes one result.
+import ./sheet { Step }
+
+// A test's place in the schedule.
+pub type Position = Size
+
+// What gets tested. A pool of one sample isn't that sample's own test.
+pub type Subject = pool(name: Text, samples: List<Int>) | own(sample: Int)
+
+pub data Grid { rows: Set<Position>, columns: Set<Position> }
+
+// A step's trigger, with the pools that it reads looked up.
+pub type When = always | positive(pool: Position) | pointed_to(grid: Frozen<Grid>)
+
+pub data Test { subject: Subject, when: When }
+
+pub fn Test.name(self) -> Text {
+  match @subject {
+    :pool(name, _) => name
+    :own(sample) => "S{sample}"
+  }
+}
+
+pub fn Test.samples(self) -> List<Int> {
+  match @subject {
+    :pool(_, samples) => samples
+    :own(sample) => [sample]
+  }
+}
+
+// Every test that the steps may ask for, in the printed sheet's order.
+pub fn tests_in(steps: [Step]) -> List<Test> {
+  var tests = List<Test>(), pools = Map<Text, Position>(), first_pools = Map<Int, List<Position>>()
+  for step in sheet.by_round(steps) {
+    when: When = match step.trigger {
+      :always => :always
+      :positive(tube) => :positive(pools[tube])
+      :pointed_to(_) => :pointed_to(Frozen.of(grid_of(step.samples, first_pools)))
+    }
+
+    match step.action {
+      :mix(tube) => {
+        pools[tube] = tests.size
+        if when is :always {
+          for sample in step.samples { first_pools.get_or_insert(sample, []).push(tests.size) }
+        }
+
+        tests.push(Test { subject: :pool(tube, step.samples), when })
+      }
+      :each_alone => tests.append(step.samples.map(sample => Test { subject: :own(sample), when }))
+    }
+  }
+
+  tests
+}
+
+// `first_pools` has the pools that each sample goes into in the first round.
+fn grid_of(samples: [Int], first_pools: Map<Int, List<Position>>) -> Grid {
+  var grid = Grid { rows: Set(), columns: Set() }
+  for sample in samples {
+    [row, column] = first_pools[sample] else panic("a grid's sample has one row and one column")
+    grid.rows.add(row)
+    grid.columns.add(column)
+  }
+
+  grid
+}
