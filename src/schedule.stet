@@ -28,6 +28,13 @@ pub fn Test.samples(self) -> List<Int> {
   }
 }
 
+pub fn Test.has(self, sample: Int) -> Bool {
+  match @subject {
+    :pool(_, samples) => samples.has(sample)
+    :own(only) => only == sample
+  }
+}
+
 // Every test that the steps may ask for, in the printed sheet's order.
 pub fn tests_in(steps: [Step]) -> List<Test> {
   var tests = List<Test>(), pools = Map<Text, Position>(), first_pools = Map<Int, List<Position>>()
