@@ -1,4 +1,4 @@
-// Reads the command line and the error rates, and prints the plan.
+// Reads the command line and the error rates, and prints the plan or its worklist.
 import cli
 import io
 import system
@@ -10,6 +10,9 @@ import ./material { Amount }
 import ./pipetting
 import ./plan { Plan, Request }
 import ./probability { Probability }
+import ./schedule
+import ./screening { Screening }
+import ./worklist
 
 // Compares simple, nested and grid pooling, and prints a pipetting sheet for the layout with the
 // fewest expected tests that meets the limit on misses.
@@ -23,12 +26,14 @@ data Options {
   max_missed: Exact?,           // the largest acceptable expected number of carriers missed
   all: Bool,                    // list every candidate, and not just the best of each kind
   exact: Bool,                  // print every digit of the chosen layout's figures
+  worklist: Bool,               // print just the tests that are called for, as CSV to fill in
 }
   where max_miss_rate is not none or max_missed is not none,
     "--max-miss-rate or --max-missed is needed",
     // Any share of no carriers is none, so every layout would meet the limit.
     max_miss_rate is none or not frequency.value.equals(whole(0)),
-    "--max-miss-rate needs a --frequency above 0, however small"
+    "--max-miss-rate needs a --frequency above 0, however small",
+    not (worklist and (all or exact)), "--worklist can't be given with --all or --exact"
 
 Options is cli.Cli {
   samples as "--samples N",
@@ -112,6 +117,12 @@ fn report_for(options: Options, request: Request, plan: Plan) -> Text {
   sections.join("\n")
 }
 
+fn print(text: Str) {
+  io.with_stdout(add => add(text)) catch e {
+    fail Failure { exit_code: 3, message: "the output is incomplete: {e}" }
+  }
+}
+
 fn run(options: Options) {
   // The plan is made for what was asked, with the rates that were read.
   claim before plan.make(request) {
@@ -133,8 +144,10 @@ fn run(options: Options) {
   }
 
   made = plan.make(request)
-  io.with_stdout(add => add(report_for(options, request, made))) catch e {
-    fail Failure { exit_code: 3, message: "the output is incomplete: {e}" }
+  if not options.worklist {
+    print(report_for(options, request, made))
+  } else if made.chosen is not none {
+    print(worklist.csv_for(Screening.start(schedule.tests_in(made.steps))))
   }
 
   if made.chosen is none {

@@ -283,3 +283,46 @@ test "the printed figures fit the printed sheet for any batch" (
     _ = expect_figures_fit_sheet(samples, "0.{frequency.zero_pad(3)}", rest)
   })
 }
+
+// The choice for these is nested pools of 9 > 3.
+const nested_26 =
+  "--samples 26 --frequency 1.5% --rates rates.csv --material 120 --portion 40 --max-miss-rate 4%"
+
+// What a run that succeeds prints, without the last line's ending.
+fn output_of(arguments: Str) -> Text {
+  run = run_command(arguments)
+  expect (run.exit_code, run.stderr) == (0, "")
+  expect run.stdout.ends_with("\n")
+  run.stdout.trim_suffix("\n")
+}
+
+test "the first worklist has the tests that are always done" with scenarios {
+  with_tool(() => {
+    expect output_of("{nested_26} --worklist") == """
+      test,samples,result
+      P1,1 2 3 4 5 6 7 8 9,
+      P2,10 11 12 13 14 15 16 17 18,
+      P3,19 20 21 22 23 24 25 26,
+      """
+  })
+}
+
+test "with no acceptable layout, there's no screening to print" with scenarios {
+  option = "--worklist"
+  with_tool(() => {
+    expect run_command("{batch_of_380} --material 3 --max-miss-rate 0.49% {option}")
+      == CommandResult { exit_code: 1, stderr: "poolplan: no layout meets the limit on misses\n" }
+    expect run_command("{batch_of_380} --material 0.5 --max-missed 9 {option}") == CommandResult {
+      exit_code: 1,
+      stderr: "poolplan: --material isn't enough for one --portion\n",
+    }
+  })
+}
+
+test "a screening is refused with --all or --exact" with scenarios {
+  (option, other) = ("--worklist", each("--all", "--exact"))
+  with_tool(() => {
+    expect refusal("{nested_26} {option} {other}")
+      == "poolplan: {option.cut(' ').0} can't be given with --all or --exact (see --help)"
+  })
+}

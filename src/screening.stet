@@ -18,6 +18,11 @@ pub NotCalledFor is Shown {
   }
 }
 
+pub fn Screening.start(take tests: List<Test>) -> Screening {
+  results: List<Outcome?> = List.filled(tests.size, none)
+  Screening { tests, results }
+}
+
 // Of the results that aren't called for, this fails with the first on the sheet, since the later
 // ones may only follow from it.
 pub fn Screening.new(take tests: List<Test>, take results: List<Outcome?>) -> Screening {
