@@ -1,0 +1,44 @@
+import ./sheet
+
+fn results_in(text: Str) -> Screening {
+  parse(text, schedule.tests_in(sheet.steps_for(:pools([3]), 5)))
+}
+
+fn with_rows(rows: Str) -> Screening { results_in("test,samples,result\n{rows}") }
+
+const first_worklist = "test,samples,result\nP1,1 2 3,\nP2,4 5,\n"
+
+test "an empty result or a missing row means not done" {
+  expect csv_for(with_rows(each("", "P2,4 5,", "P2,4 5, \t", "S4,4,"))) == first_worklist
+  expect csv_for(results_in("test,samples,result")) == first_worklist
+}
+
+test "a file is read as a spreadsheet or a person may save it" {
+  text = "\u{feff}result, samples ,note,test\r\n"
+    + "nEGATIVE,5,\"faint, so\r\nread twice\",S5\r\n"
+    + ",,,\r\n,,second plate,\r\n\r\n"
+    + " Positive ,\" 5  4\",,\tP2 \r\n"
+  expect csv_for(results_in(text))
+    == "test,samples,result\nP1,1 2 3,\nP2,4 5,positive\nS4,4,\nS5,5,negative\n"
+}
+
+test "a test that isn't on the sheet is refused" {
+  name = each("P3", "p1", "P1.1", "S0", "S6", "S01", "G1.R1", "")
+  expect with_rows("{name},1 2 3,{each("", "negative")}") fails BadRow.not_on_sheet(_)
+}
+
+test "a test that's listed twice is refused, whatever its results" {
+  (first, second) = (each("", "positive"), each("", "positive", "negative"))
+  expect with_rows("P1,1 2 3,{first}\nP2,4 5,\nP1,3 2 1,{second}") fails BadRow.repeated("P1")
+}
+
+test "samples that aren't exactly the test's are refused" {
+  samples = each("", "1 2", "1 2 3 4", "1 2 4", "1 2 2", "1 2 3 3", "1-3", "1 2 3 x", "123", "4 5")
+  expect with_rows("P1,{samples},{each("", "negative")}") fails BadRow.other_samples("P1")
+  expect with_rows("S1,{samples},") fails BadRow.other_samples("S1")
+}
+
+test "any other word as a result is refused" {
+  word = each("pos", "+", "0", "none", "positive?", "not positive")
+  expect with_rows("P2,4 5,{word}") fails BadRow.unknown_result("P2")
+}
