@@ -6,6 +6,8 @@ pub type Outcome = positive | negative
 // Whether the sheet asks for a test. It's undecided while that depends on results that aren't in.
 pub type Need = called_for | ruled_out | undecided
 
+pub type Call = carrier | clear | waiting
+
 // Each test has its result at the same position, or none if it isn't done.
 pub type Screening { pub readonly tests: List<Test>, pub readonly results: List<Outcome?> }
   where results.size == tests.size
@@ -39,6 +41,47 @@ pub fn Screening.new(take tests: List<Test>, take results: List<Outcome?>) -> Sc
 
 pub fn Screening.is_called_for(self, at: Position) -> Bool {
   need_of(at, @tests, @results) is :called_for
+}
+
+// The tests that are called for and have no result, in the sheet's order.
+pub fn Screening.due(self) -> List<Test> {
+  var due = List<Test>()
+  for at, test in @tests {
+    if @results[at] is none and @is_called_for(at) { due.push(test) }
+  }
+
+  due
+}
+
+// In ascending order.
+pub fn Screening.samples_called(self, call: Call) -> List<Int> {
+  var samples = List<Int>()
+  for at, test in @tests {
+    :own(sample) = test.subject else continue
+    if call_for(@results[at], need_of(at, @tests, @results)) == call { samples.push(sample) }
+  }
+
+  samples.sorted()
+}
+
+// A sample is called by its own test.
+table call_for(outcome: Outcome?, need: Need) -> Call {
+  some(:positive) | _          => :carrier
+  some(:negative) | _          => :clear
+  none            | :ruled_out => :clear
+  none            | _          => :waiting
+}
+
+// The names of the positive pools whose samples are all clear. Each may hide a missed carrier.
+pub fn Screening.unexplained(self) -> List<Text> {
+  clear = Set.of(@samples_called(:clear))
+  var names = List<Text>()
+  for at, test in @tests {
+    :pool(name, samples) = test.subject else continue
+    if @results[at] == :positive and samples.all(sample => clear.has(sample)) { names.push(name) }
+  }
+
+  names
 }
 
 fn need_of(at: Position, tests: [Test], results: [Outcome?]) -> Need {

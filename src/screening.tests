@@ -13,14 +13,7 @@ fn result_among(name: Str, positive: Str, negative: Str) -> Outcome? {
   if negative.words().has(name) { :negative } else { none }
 }
 
-fn Screening.due_names(self) -> Text {
-  var names = List<Text>()
-  for at, test in @tests {
-    if @is_called_for(at) and @results[at] is none { names.push(test.name()) }
-  }
-
-  names.join(" ")
-}
+fn Screening.due_names(self) -> Text { @due().map(test => test.name()).join(" ") }
 
 fn nested(positive: Str, negative: Str) -> Screening {
   screening_of(:pools([5, 2]), 7, positive, negative)
@@ -58,4 +51,38 @@ test "a result that isn't called for is refused" {
   expect nested("P1", "S1") fails NotCalledFor { test: "S1" }
   expect grids("G1.R1 G1.C2 S2", "G1.R2 G1.C1") fails NotCalledFor { test: "S2" }
   expect grids("G1.R1 G1.C2", "G1.R2 G1.C1 G1.C3 S1") fails NotCalledFor { test: "S1" }
+}
+
+// A character for each sample: + for a carrier, - if it's clear and ? if it's waiting.
+fn Screening.calls(self) -> Text {
+  var marks = List<(Int, Str)>()
+  for (call, mark) in [(Call.carrier, "+"), (:clear, "-"), (:waiting, "?")] {
+    for sample in @samples_called(call) { marks.push((sample, mark)) }
+  }
+
+  marks.sorted().map(((_, mark)) => mark).join("")
+}
+
+test "a negative pool clears its samples, however many rounds are left" {
+  expect nested("", "").calls() == "???????"
+  expect nested("", "P1").calls() == "-----??"
+  expect nested("P1", "P1.2").calls() == "??--???"
+}
+
+test "only its own test makes a sample a carrier, even if it's the last one left in a pool" {
+  expect nested("P2", "S6").calls() == "?????-?"
+  expect nested("P2 S7", "S6").calls() == "?????-+"
+  expect screening_of(:grid(2, 2), 3, "G1.R2 G1.C1", "G1.R1 G1.C2").calls() == "--?"
+}
+
+test "a grid clears no sample while one of its results is missing" {
+  expect grids("", "G1.R1 G1.R2 G1.C1 G1.C2 P1").calls() == "????????????--"
+  expect grids("G1.C3", "G1.R1 G1.R2 G1.C1 G1.C2").calls() == "--?--?????????"
+}
+
+test "a positive pool is unexplained once all of its samples are clear" {
+  expect nested("P1 P1.1", "P1.2 S1 S2").unexplained() == ["P1.1"]
+  expect nested("P1 P1.1", "P1.2 S1 S2 S5 P2").unexplained() == ["P1", "P1.1"]
+  expect nested("P1 P1.1 S5", "P1.2 S1 S2").unexplained() == ["P1.1"]
+  expect screening_of(:grid(2, 2), 3, "G1.R2", "G1.R1 G1.C1 G1.C2 S3").unexplained() == ["G1.R2"]
 }
