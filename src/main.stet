@@ -1,4 +1,4 @@
-// Reads the command line and the error rates, and prints the plan or its worklist.
+// Reads the command line and the error rates, and prints the plan or how far it has been followed.
 import cli
 import io
 import system
@@ -10,6 +10,7 @@ import ./material { Amount }
 import ./pipetting
 import ./plan { Plan, Request }
 import ./probability { Probability }
+import ./progress
 import ./schedule
 import ./screening { Screening }
 import ./worklist
@@ -27,13 +28,15 @@ data Options {
   all: Bool,                    // list every candidate, and not just the best of each kind
   exact: Bool,                  // print every digit of the chosen layout's figures
   worklist: Bool,               // print just the tests that are called for, as CSV to fill in
+  results: cli.File?,           // read that CSV filled in, and print the calls or the next worklist
 }
   where max_miss_rate is not none or max_missed is not none,
     "--max-miss-rate or --max-missed is needed",
     // Any share of no carriers is none, so every layout would meet the limit.
     max_miss_rate is none or not frequency.value.equals(whole(0)),
     "--max-miss-rate needs a --frequency above 0, however small",
-    not (worklist and (all or exact)), "--worklist can't be given with --all or --exact"
+    not worklist or not (all or exact), "--worklist can't be given with --all or --exact",
+    results is none or not (all or exact), "--results can't be given with --all or --exact"
 
 Options is cli.Cli {
   samples as "--samples N",
@@ -42,17 +45,28 @@ Options is cli.Cli {
   material as "--material AMOUNT",
   portion as "--portion AMOUNT",
   max_miss_rate as "--max-miss-rate RATE",
-  max_missed as "--max-missed NUMBER"
+  max_missed as "--max-missed NUMBER",
+  results as "--results FILE"
 }
 
 type Failure { exit_code: u8, message: Text }
 
-fn read_assay(file: cli.File) -> Assay {
-  text = io.read_text(file.path()) catch e {
-    fail Failure { exit_code: 2, message: "{e.unquoted()}" }
-  }
+fn read_text(file: cli.File) -> Text {
+  io.read_text(file.path()) catch e { fail Failure { exit_code: 2, message: "{e.unquoted()}" } }
+}
 
+fn read_assay(file: cli.File) -> Assay {
+  text = read_text(file)
   assay.parse(text) catch e { fail Failure { exit_code: 2, message: "{file.text()}: {e}" } }
+}
+
+fn read_screening(results: cli.File?, plan: Plan) -> Screening {
+  tests = schedule.tests_in(plan.steps)
+  file = results else return Screening.start(tests)
+  text = read_text(file)
+  worklist.parse(text, tests) catch e {
+    fail Failure { exit_code: 2, message: "{file.text()}: {e}" }
+  }
 }
 
 // Whether this many expected misses meet every limit on the command line.
@@ -144,10 +158,15 @@ fn run(options: Options) {
   }
 
   made = plan.make(request)
-  if not options.worklist {
+  if not options.worklist and options.results is none {
     print(report_for(options, request, made))
-  } else if made.chosen is not none {
-    print(worklist.csv_for(Screening.start(schedule.tests_in(made.steps))))
+  } else if made.chosen is some(chosen) {
+    so_far = read_screening(options.results, made)
+    if options.worklist {
+      print(worklist.csv_for(so_far))
+    } else {
+      print(progress.report(chosen.layout, so_far))
+    }
   }
 
   if made.chosen is none {

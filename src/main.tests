@@ -1,5 +1,5 @@
 // These tests run the real main on a simulated machine.
-import server/scenarios { CommandResult, run_command }
+import server/scenarios { CommandResult, run_command, write_file }
 import ./helpers { probability, steps_in }
 import ./model
 
@@ -8,6 +8,7 @@ const example_rates: [u8] = embed "../examples/rates.csv"
 fn with_tool(scene: fn()) {
   files: List<(Str, [u8])> = [
     ("rates.csv", example_rates),
+    ("sparse.csv", "pool_size,false_negative,false_positive\n1,0.5%,0.2%\n7,1%,0.3%\n"),
     ("twice.csv", "pool_size,false_negative,false_positive\n4,1%,1%\n4,2%,1%\n"),
     ("typo.csv", "pool_size,false_negative,false_positive\n1,1%,1%\n4,5,1%\n"),
   ]
@@ -308,7 +309,7 @@ test "the first worklist has the tests that are always done" with scenarios {
 }
 
 test "with no acceptable layout, there's no screening to print" with scenarios {
-  option = "--worklist"
+  option = each("--worklist", "--results absent.csv")
   with_tool(() => {
     expect run_command("{batch_of_380} --material 3 --max-miss-rate 0.49% {option}")
       == CommandResult { exit_code: 1, stderr: "poolplan: no layout meets the limit on misses\n" }
@@ -320,9 +321,187 @@ test "with no acceptable layout, there's no screening to print" with scenarios {
 }
 
 test "a screening is refused with --all or --exact" with scenarios {
-  (option, other) = ("--worklist", each("--all", "--exact"))
+  (option, other) = (each("--worklist", "--results absent.csv"), each("--all", "--exact"))
   with_tool(() => {
     expect refusal("{nested_26} {option} {other}")
       == "poolplan: {option.cut(' ').0} can't be given with --all or --exact (see --help)"
+  })
+}
+
+fn with_results(results: Str, scene: fn()) {
+  with_tool(() => {
+    write_file("results.csv", results)
+    scene()
+  })
+}
+
+test "the results so far give the calls and the due tests" with scenarios {
+  results = """
+    test,samples,result
+    P1,1 2 3 4 5 6 7 8 9,negative
+    P2,10 11 12 13 14 15 16 17 18,positive
+    P3,19 20 21 22 23 24 25 26,
+    P2.1,10 11 12,negative
+    P2.3,16 17 18,negative
+    """
+  with_results(results, () => {
+    expect output_of("{nested_26} --results results.csv") == """
+      Layout: nested pools of 9 > 3
+      Tests: 4 done, 2 due
+      Carriers: none
+      Clear: 1-12, 16-18
+      Waiting: 13-15, 19-26
+      Unexplained: none
+      Due P3: 19-26
+      Due P2.2: 13-15
+      """
+  })
+}
+
+test "the next worklist keeps the results, and adds the tests that they call for" with scenarios {
+  results = """
+    result,test,note,samples
+    POSITIVE,P3.3,faint,26 25
+     Positive ,P3,,19 20 21 22 23 24 25 26
+    negative,P1,,1 2 3 4 5 6 7 8 9
+    ,P1.1,,1 2 3
+    Negative,S26,,26
+    """
+  with_results(results, () => {
+    expect output_of("{nested_26} --results results.csv --worklist") == """
+      test,samples,result
+      P1,1 2 3 4 5 6 7 8 9,negative
+      P2,10 11 12 13 14 15 16 17 18,
+      P3,19 20 21 22 23 24 25 26,positive
+      P3.1,19 20 21,
+      P3.2,22 23 24,
+      P3.3,25 26,positive
+      S25,25,
+      S26,26,negative
+      """
+  })
+}
+
+test "a finished screening names the positive pools that have no carrier" with scenarios {
+  results = """
+    test,samples,result
+    P1,1 2 3 4 5 6 7 8 9,positive
+    P2,10 11 12 13 14 15 16 17 18,positive
+    P3,19 20 21 22 23 24 25 26,positive
+    P1.1,1 2 3,negative
+    P1.2,4 5 6,negative
+    P1.3,7 8 9,negative
+    P2.1,10 11 12,negative
+    P2.2,13 14 15,positive
+    P2.3,16 17 18,negative
+    P3.1,19 20 21,negative
+    P3.2,22 23 24,negative
+    P3.3,25 26,positive
+    S13,13,positive
+    S14,14,positive
+    S15,15,negative
+    S25,25,negative
+    S26,26,negative
+    """
+  with_results(results, () => {
+    expect output_of("{nested_26} --results results.csv") == """
+      Layout: nested pools of 9 > 3
+      Tests: 17 done, 0 due
+      Carriers: 13-14
+      Clear: 1-12, 15-26
+      Waiting: none
+      Unexplained: P1, P3, P3.3
+      """
+  })
+}
+
+test "a grid's samples wait for its last result, and a pool of one calls no carrier"
+    with scenarios {
+  options = "--samples 92 --frequency 8% --rates sparse.csv --material 3 --max-miss-rate 5%"
+  results = """
+    test,samples,result
+    G1.R1,1 2 3 4 5 6 7,negative
+    G1.R2,8 9 10 11 12 13 14,positive
+    G1.R3,15 16 17 18 19 20 21,negative
+    G1.R4,22 23 24 25 26 27 28,negative
+    G1.R5,29 30 31 32 33 34 35,positive
+    G1.R6,36 37 38 39 40 41 42,negative
+    G1.R7,43 44 45 46 47 48 49,negative
+    G1.C1,1 8 15 22 29 36 43,positive
+    G1.C2,2 9 16 23 30 37 44,negative
+    G1.C3,3 10 17 24 31 38 45,negative
+    G1.C4,4 11 18 25 32 39 46,positive
+    G1.C5,5 12 19 26 33 40 47,negative
+    G1.C6,6 13 20 27 34 41 48,negative
+    G1.C7,7 14 21 28 35 42 49,negative
+    G2.R1,50 51 52 53 54 55 56,negative
+    G2.R2,57 58 59 60 61 62 63,negative
+    G2.R3,64 65 66 67 68 69 70,negative
+    G2.R4,71 72 73 74 75 76 77,negative
+    G2.R5,78 79 80 81 82 83 84,negative
+    G2.R6,85 86 87 88 89 90 91,negative
+    G2.R7,92,positive
+    G2.C1,50 57 64 71 78 85 92,negative
+    G2.C2,51 58 65 72 79 86,negative
+    G2.C3,52 59 66 73 80 87,negative
+    G2.C4,53 60 67 74 81 88,negative
+    G2.C5,54 61 68 75 82 89,negative
+    G2.C6,55 62 69 76 83 90,negative
+    G2.C7,56 63 70 77 84 91,
+    """
+  with_results(results, () => {
+    expect output_of("{options} --results results.csv") == """
+      Layout: grids of 7 x 7
+      Tests: 27 done, 5 due
+      Carriers: none
+      Clear: 1-7, 9-10, 12-28, 30-31, 33-49
+      Waiting: 8, 11, 29, 32, 50-92
+      Unexplained: none
+      Due G2.C7: 56, 63, 70, 77, 84, 91
+      Due S8: 8
+      Due S11: 11
+      Due S29: 29
+      Due S32: 32
+      """
+
+    retests = "S8,8,positive\nS11,11,negative\nS29,29,positive\nS32,32,negative\n"
+    write_file("results.csv", "{results}negative\n{retests}")
+    expect output_of("{options} --results results.csv") == """
+      Layout: grids of 7 x 7
+      Tests: 32 done, 1 due
+      Carriers: 8, 29
+      Clear: 1-7, 9-28, 30-91
+      Waiting: 92
+      Unexplained: G1.C4
+      Due S92: 92
+      """
+  })
+}
+
+test "a bad file of results is refused, with the row's test" with scenarios {
+  start = "test,samples,result\nP1,1 2 3 4 5 6 7 8 9,negative\nP2,10 11 12 13 14 15 16 17 18"
+  cases: List<(Text, Str)> = [
+    (
+      "{start},negative\nP3,19 20 21 22 23 24 25,negative\n",
+      "P3 has other samples than on the sheet (have the options changed?)",
+    ),
+    (
+      "{start},positive\nP2.2,13 14 15,negative\nS14,14,positive\n",
+      "S14 has a result, but the other results don't call for it",
+    ),
+    ("{start},\nP4,27 28,\n", `the test "P4" isn't on the sheet (have the options changed?)`),
+    ("{start},\nS3,3,\nS3,3,\n", "S3 is listed twice"),
+    ("{start},faint\n", "the result of P2 must be positive, negative or empty"),
+    ("test,result\n", "samples: there's no column with this name, on line 1"),
+    ("test,samples\nS3,3\n", "result: there's no column with this name, on line 1"),
+    ("", "test: there's no column with this name, on line 1"),
+  ]
+  options = nested_26 + each(" --results", " --worklist --results")
+  with_tool(() => {
+    expect refusal("{options} absent.csv") == "poolplan: absent.csv: no such file or folder"
+    for (results, message) in cases {
+      write_file("results.csv", results)
+      expect refusal("{options} results.csv") == "poolplan: results.csv: {message}"
+    }
   })
 }

@@ -37,7 +37,7 @@ fn round_text(steps: [Step]) -> Text {
 
   var rows: List<List<Text>> = [["When", "Test", "Samples"]]
   for step in steps {
-    rows.push([when(step.trigger), what(step), samples_text(step.samples)])
+    rows.push([when(step.trigger), what(step), runs_in(step.samples).join(", ")])
   }
 
   for line in unicode.format_table(rows, []).lines() { lines.push(line) }
@@ -59,9 +59,14 @@ fn what(step: Step) -> Text {
   }
 }
 
-// Writes consecutive samples as a range, and others one by one.
-fn samples_text(samples: [Int]) -> Text {
-  is_range = samples.size > 1 and every i in 1..samples.size { samples[i] == samples[i - 1] + 1 }
-  if is_range { return "{samples[0]}-{samples[samples.size - 1]}" }
-  samples.map(sample => "{sample}").join(", ")
+// Writes each run of two or more consecutive samples as a range, and the others one by one.
+pub fn runs_in(samples: [Int]) -> List<Text> {
+  var runs = List<Text>(), start = 0
+  for at, sample in samples {
+    if samples.get(at + 1) == sample + 1 { continue }
+    runs.push(if at == start { "{sample}" } else { "{samples[start]}-{sample}" })
+    start = at + 1
+  }
+
+  runs
 }
