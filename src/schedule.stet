@@ -1,5 +1,7 @@
 // Turns the sheet's steps into separate tests, each of which takes one result.
+import ./screening_rules { are_in_order, is_own }
 import ./sheet { Step }
+import ./sheet_rules { own_tests }
 
 // A test's place in the schedule.
 pub type Position = Size
@@ -14,7 +16,16 @@ pub type When = always | positive(pool: Position) | pointed_to(grid: Frozen<Grid
 
 pub data Test { subject: Subject, when: When }
 
+pub spec fn Test.is_named(self, name: [u8]) -> Bool {
+  match @subject {
+    :pool(tube, _) => name == tube.bytes
+    :own(sample) => name == "S".bytes + signed_decimal(sample)
+  }
+}
+
 pub fn Test.name(self) -> Text {
+  claim @is_named(result)
+
   match @subject {
     :pool(name, _) => name
     :own(sample) => "S{sample}"
@@ -37,8 +48,24 @@ pub fn Test.has(self, sample: Int) -> Bool {
 
 // Every test that the steps may ask for, in the printed sheet's order.
 pub fn tests_in(steps: [Step]) -> List<Test> {
+  claim are_in_order(result)
+  claim every sample: Int {
+    result.count(test => is_own(test, sample)) == own_tests(steps, sample)
+  }
+
+  in_order = sheet.by_round(steps)
   var tests = List<Test>(), pools = Map<Text, Position>(), first_pools = Map<Int, List<Position>>()
-  for step in sheet.by_round(steps) {
+  for done, step in in_order {
+    invariant are_in_order(tests)
+    invariant every _, pool in pools { pool < tests.size }
+    invariant every _, firsts in first_pools {
+      every pool in firsts { pool < tests.size and tests[pool].when is :always }
+    }
+
+    invariant every sample: Int {
+      tests.count(test => is_own(test, sample)) == own_tests(in_order[..done], sample)
+    }
+
     when: When = match step.trigger {
       :always => :always
       :positive(tube) => :positive(pools[tube])
@@ -63,6 +90,11 @@ pub fn tests_in(steps: [Step]) -> List<Test> {
 
 // `first_pools` has the pools that each sample goes into in the first round.
 fn grid_of(samples: [Int], first_pools: Map<Int, List<Position>>) -> Grid {
+  claim every line: Position {
+    (result.rows.has(line) or result.columns.has(line))
+      == any sample in samples { first_pools.get(sample) is some(firsts) and firsts.has(line) }
+  }
+
   var grid = Grid { rows: Set(), columns: Set() }
   for sample in samples {
     [row, column] = first_pools[sample] else panic("a grid's sample has one row and one column")

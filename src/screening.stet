@@ -1,5 +1,11 @@
 // Follows the sheet as far as the results go.
+part proofs/screening
+
 import ./schedule { Grid, Position, Test }
+import ./screening_rules {
+  any_positive, are_in_order, earns, follow_sheet, is_in_positive, is_own, is_read, is_ruled_out,
+  meets_when, points_to,
+}
 
 pub type Outcome = positive | negative
 
@@ -11,6 +17,21 @@ pub type Call = carrier | clear | waiting
 // Each test has its result at the same position, or none if it isn't done.
 pub type Screening { pub readonly tests: List<Test>, pub readonly results: List<Outcome?> }
   where results.size == tests.size
+  claim are_in_order(@tests) and follow_sheet(@tests, @results)
+
+pub spec fn Screening.gives(self, call: Call, sample: Int) -> Bool {
+  any at, test in @tests { is_own(test, sample) and earns(call, at, @tests, @results) }
+}
+
+pub spec fn Screening.has_due_test(self) -> Bool {
+  any at, test in @tests { @results[at] is none and meets_when(test, @tests, @results) }
+}
+
+// It has the same tests as the earlier screening, and all of its results.
+pub spec fn Screening.continues(self, earlier: Screening) -> Bool {
+  identical(@tests, earlier.tests)
+    and every at, outcome in earlier.results { outcome is none or @results[at] == outcome }
+}
 
 pub data NotCalledFor { test: Text }
 
@@ -21,6 +42,9 @@ pub NotCalledFor is Shown {
 }
 
 pub fn Screening.start(take tests: List<Test>) -> Screening {
+  proved require are_in_order(tests)
+  claim identical(result.tests, old tests) and result.results.all(outcome => outcome is none)
+
   results: List<Outcome?> = List.filled(tests.size, none)
   Screening { tests, results }
 }
@@ -29,9 +53,15 @@ pub fn Screening.start(take tests: List<Test>) -> Screening {
 // ones may only follow from it.
 pub fn Screening.new(take tests: List<Test>, take results: List<Outcome?>) -> Screening {
   require results.size == tests.size
+  proved require are_in_order(tests)
+  claim succeeds == follow_sheet(old tests, old results)
+  claim if succeeds {
+    identical(result.tests, old tests) and result.results == old results
+  }
 
   for at, test in tests {
     if results[at] is not none and need_of(at, tests, results) is not :called_for {
+      proof if follow_sheet(tests, results) { ruled_out_is_not_done(at, tests, results) }
       fail NotCalledFor { test: test.name() }
     }
   }
@@ -40,11 +70,23 @@ pub fn Screening.new(take tests: List<Test>, take results: List<Outcome?>) -> Sc
 }
 
 pub fn Screening.is_called_for(self, at: Position) -> Bool {
+  require at < @tests.size
+  claim result == meets_when(@tests[at], @tests, @results)
+
+  proof ruled_out_is_not_done(at, @tests, @results)
   need_of(at, @tests, @results) is :called_for
 }
 
 // The tests that are called for and have no result, in the sheet's order.
 pub fn Screening.due(self) -> List<Test> {
+  claim result.is_empty() == not @has_due_test()
+  claim identical(
+    result,
+    range_list(0, @tests.size)
+      .filter(at => @results[at] is none and meets_when(@tests[at], @tests, @results))
+      .map(at => @tests[at]),
+  )
+
   var due = List<Test>()
   for at, test in @tests {
     if @results[at] is none and @is_called_for(at) { due.push(test) }
@@ -55,8 +97,17 @@ pub fn Screening.due(self) -> List<Test> {
 
 // In ascending order.
 pub fn Screening.samples_called(self, call: Call) -> List<Int> {
+  claim every sample: Int { result.has(sample) == @gives(call, sample) }
+
   var samples = List<Int>()
   for at, test in @tests {
+    invariant every sample: Int {
+      samples.has(sample) == any i in 0..at {
+        is_own(@tests[i], sample) and earns(call, i, @tests, @results)
+      }
+    }
+
+    proof ruled_out_is_not_done(at, @tests, @results)
     :own(sample) = test.subject else continue
     if call_for(@results[at], need_of(at, @tests, @results)) == call { samples.push(sample) }
   }
@@ -85,6 +136,10 @@ pub fn Screening.unexplained(self) -> List<Text> {
 }
 
 fn need_of(at: Position, tests: [Test], results: [Outcome?]) -> Need {
+  proved require are_in_order(tests), results.size == tests.size, at < tests.size
+  claim (result is :ruled_out) == is_ruled_out(at, tests, results)
+  claim result is :ruled_out or (result is :called_for) == meets_when(tests[at], tests, results)
+
   match tests[at].when {
     :always => :called_for
     :positive(pool) => need_after(need_of(pool, tests, results), results[pool])
@@ -104,6 +159,10 @@ table need_after(pool_need: Need, pool_result: Outcome?) -> Need {
 }
 
 fn need_in_grid(sample: Int, grid: Grid, tests: [Test], results: [Outcome?]) -> Need {
+  proved require results.size == tests.size
+  claim (result is :undecided) == not is_read(grid, results)
+  claim result is :undecided or (result is :called_for) == points_to(grid, sample, tests, results)
+
   rows = signal_from(grid.rows, sample, tests, results)
   columns = signal_from(grid.columns, sample, tests, results)
   grid_rule(rows, columns)
@@ -126,4 +185,50 @@ table grid_rule(rows: Signal, columns: Signal) -> Need {
   :here       | :nowhere    => :called_for
   :nowhere    | :here       => :called_for
   _           | _           => :ruled_out
+}
+
+// A sample that's listed once to be tested alone is just one of carrier, clear and waiting.
+pub proof fn has_one_call(screening: Screening, sample: Int) {
+  require screening.tests.count(test => is_own(test, sample)) == 1
+  claim Int(screening.gives(:carrier, sample))
+      + Int(screening.gives(:clear, sample))
+      + Int(screening.gives(:waiting, sample))
+    == 1
+
+  if screening.tests.find_where(test => is_own(test, sample)) is some(at) {
+    prove every other, test in screening.tests { is_own(test, sample) == (other == at) }
+    ruled_out_is_not_done(at, screening.tests, screening.results)
+  }
+}
+
+pub proof fn further_results_keep_calls(earlier: Screening, later: Screening, call: Call) {
+  require later.continues(earlier), call is not :waiting
+  claim every sample: Int {
+    if earlier.gives(call, sample) { later.gives(call, sample) }
+  }
+
+  prove every at in 0..earlier.tests.size {
+    if earns(call, at, earlier.tests, earlier.results) {
+      earns(call, at, later.tests, later.results)
+    }
+  } by {
+    stays_ruled_out(at, earlier.tests, earlier.results, later.results)
+  }
+}
+
+// So the order in which the due tests are done makes no difference to which get done.
+pub proof fn further_results_cancel_no_test(earlier: Screening, later: Screening, test: Test) {
+  require later.continues(earlier), meets_when(test, earlier.tests, earlier.results)
+  claim meets_when(test, later.tests, later.results)
+}
+
+pub proof fn no_sample_is_stranded(screening: Screening, sample: Int) {
+  require screening.gives(:waiting, sample)
+  claim screening.has_due_test()
+
+  prove every at in 0..screening.tests.size {
+    if earns(:waiting, at, screening.tests, screening.results) { screening.has_due_test() }
+  } by {
+    waits_on_due_test(at, screening)
+  }
 }

@@ -2,6 +2,7 @@
 import csv
 import ./schedule { Position, Test }
 import ./screening { Outcome, Screening }
+import ./screening_rules { are_in_order }
 
 data Row { test: Text, samples: Text, result: Text }
 
@@ -42,21 +43,73 @@ pub fn csv_for(screening: Screening) -> Text {
 
 // Reads a worklist that's filled in. Its rows and columns may be in any order.
 pub fn parse(text: Str, take tests: List<Test>) -> Screening {
+  proved require are_in_order(tests)
+  claim if succeeds { identical(result.tests, old tests) }
+
   rows = csv.decode<Row>(text, ',', csv.RecordOptions { trim_cells: true })
   from_rows(rows.filter(row => row != Row { test: "", samples: "", result: "" }), tests)
 }
 
+spec fn Row.records(self, test: Test, outcome: Outcome?) -> Bool {
+  test.is_named(@test)
+    and @says(outcome)
+    and every sample: Int { lists(@samples, sample) == test.has(sample) }
+}
+
+spec fn Row.says(self, outcome: Outcome?) -> Bool {
+  match outcome {
+    none => @result == ""
+    some(:positive) => @result.equals_no_case_ascii("positive")
+    some(:negative) => @result.equals_no_case_ascii("negative")
+  }
+}
+
+spec fn lists(cell: Str, sample: Int) -> Bool {
+  any word in cell.word_list() { value_of_digits(word, 10) == sample }
+}
+
 fn from_rows(rows: [Row], take tests: List<Test>) -> Screening {
+  proved require are_in_order(tests)
+  claim if succeeds { identical(result.tests, old tests) }
+
+  // Each result comes from a row that has its test's name and samples.
+  claim if succeeds {
+    every at, test in result.tests {
+      result.results[at] is none or any row in rows { row.records(test, result.results[at]) }
+    }
+  }
+
+  // No row's result is lost.
+  claim if succeeds {
+    every row in rows {
+      any at, test in result.tests { row.records(test, result.results[at]) }
+    }
+  }
+
   var positions = Map<Text, Position>()
-  for at, test in tests { positions[test.name()] = at }
+  for at, test in tests {
+    invariant every name, i in positions { i < tests.size and tests[i].is_named(name) }
+
+    positions[test.name()] = at
+  }
 
   var results: List<Outcome?> = List.filled(tests.size, none), listed = Set<Position>()
-  for row in rows {
+  for done, row in rows {
+    invariant results.size == tests.size
+    invariant every i, test in tests {
+      results[i] is none or any earlier in rows { earlier.records(test, results[i]) }
+    }
+
+    invariant every earlier in rows[..done] {
+      any i in listed { i < tests.size and earlier.records(tests[i], results[i]) }
+    }
+
     at = positions.get(row.test) else fail BadRow.not_on_sheet(row.test)
     if listed.has(at) { fail BadRow.repeated(row.test) }
     if not lists_exactly(row.samples, tests[at].samples()) { fail BadRow.other_samples(row.test) }
     listed.add(at)
     results[at] = row.outcome()
+    prove row.records(tests[at], results[at])
   }
 
   Screening.new(tests, results)
@@ -64,16 +117,20 @@ fn from_rows(rows: [Row], take tests: List<Test>) -> Screening {
 
 // Whether the cell has each of these samples once, in any order, and nothing else.
 fn lists_exactly(cell: Str, samples: [Int]) -> Bool {
+  claim if result {
+    every sample: Int { lists(cell, sample) == samples.has(sample) }
+  }
+
   words = cell.words().list()
   numbers = words.filter_map(word => word.parse_digits(10))
   numbers.size == words.size and numbers.sorted() == samples.sorted()
 }
 
 fn Row.outcome(self) -> Outcome? {
-  match @result.lower_ascii() {
-    "" => none
-    "positive" => :positive
-    "negative" => :negative
-    else => fail BadRow.unknown_result(@test)
-  }
+  claim if succeeds { @says(result) }
+
+  if @result.is_empty() { return none }
+  if @result.equals_no_case_ascii("positive") { return :positive }
+  if @result.equals_no_case_ascii("negative") { return :negative }
+  fail BadRow.unknown_result(@test)
 }

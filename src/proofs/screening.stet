@@ -1,0 +1,32 @@
+// The inductions behind screening.stet's claims. Each follows a chain of pools.
+part of screening
+
+proof fn ruled_out_is_not_done(at: Int, tests: [Test], results: [Outcome?]) {
+  require follow_sheet(tests, results), 0 <= at < tests.size
+  claim if is_ruled_out(at, tests, results) {
+    results[at] is none and not meets_when(tests[at], tests, results)
+  }
+
+  decreases at
+
+  if tests[at].when is :positive(pool) and pool < at { ruled_out_is_not_done(pool, tests, results) }
+}
+
+proof fn stays_ruled_out(at: Int, tests: [Test], earlier: [Outcome?], later: [Outcome?]) {
+  require 0 <= at < tests.size, earlier.size == tests.size, later.size == tests.size
+  require every i in 0..tests.size { earlier[i] is none or later[i] == earlier[i] }
+  claim if is_ruled_out(at, tests, earlier) { is_ruled_out(at, tests, later) }
+  decreases at
+
+  if tests[at].when is :positive(pool) and pool < at {
+    stays_ruled_out(pool, tests, earlier, later)
+  }
+}
+
+proof fn waits_on_due_test(at: Int, screening: Screening) {
+  require 0 <= at < screening.tests.size
+  claim if earns(:waiting, at, screening.tests, screening.results) { screening.has_due_test() }
+  decreases at
+
+  if screening.tests[at].when is :positive(pool) { waits_on_due_test(pool, screening) }
+}

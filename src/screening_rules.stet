@@ -1,0 +1,99 @@
+// What the claims say about a screening's tests and results. None of this runs.
+import ./schedule { Grid, Position, Test }
+import ./screening { Call, Outcome }
+
+// Whether the test's When reads the result at this position.
+pub spec fn reads(test: Test, pool: Position) -> Bool {
+  match test.when {
+    :always => false
+    :positive(awaited) => awaited == pool
+    :pointed_to(grid) => grid.rows.has(pool) or grid.columns.has(pool)
+  }
+}
+
+// A test reads only earlier ones, and a grid's rule only those that are always done.
+pub spec fn are_in_order(tests: [Test]) -> Bool {
+  every at, test in tests {
+    every pool: Position {
+      if reads(test, pool) {
+        pool < at and (test.when is :positive(_) or tests[pool].when is :always)
+      }
+    }
+  }
+}
+
+pub spec fn is_own(test: Test, sample: Int) -> Bool {
+  test.subject is :own(only) and only == sample
+}
+
+pub spec fn is_read(grid: Grid, results: [Outcome?]) -> Bool {
+  every line: Position {
+    if grid.rows.has(line) or grid.columns.has(line) {
+      line < results.size and results[line] is not none
+    }
+  }
+}
+
+pub spec fn any_positive(lines: Set<Position>, results: [Outcome?]) -> Bool {
+  any line in lines { line < results.size and results[line] == :positive }
+}
+
+pub spec fn is_in_positive(
+  sample: Int,
+  lines: Set<Position>,
+  tests: [Test],
+  results: [Outcome?],
+) -> Bool {
+  any line in lines {
+    line < min(results.size, tests.size) and results[line] == :positive and tests[line].has(sample)
+  }
+}
+
+// The three sentences of the rule on the sheet.
+pub spec fn points_to(grid: Grid, sample: Int, tests: [Test], results: [Outcome?]) -> Bool {
+  in_row = is_in_positive(sample, grid.rows, tests, results)
+  in_column = is_in_positive(sample, grid.columns, tests, results)
+  (in_row and in_column)
+    or (in_row and not any_positive(grid.columns, results))
+    or (in_column and not any_positive(grid.rows, results))
+}
+
+pub spec fn meets_when(test: Test, tests: [Test], results: [Outcome?]) -> Bool {
+  match test.when {
+    :always => true
+    :positive(pool) => pool < results.size and results[pool] == :positive
+    :pointed_to(grid) => is_read(grid, results)
+      and test.subject is :own(sample)
+      and points_to(grid, sample, tests, results)
+  }
+}
+
+// Only tests that are called for have results.
+pub spec fn follow_sheet(tests: [Test], results: [Outcome?]) -> Bool {
+  results.size == tests.size
+    and every at, test in tests { results[at] is none or meets_when(test, tests, results) }
+}
+
+// The test depends on a negative pool, or its grid's rule has passed it over.
+pub spec fn is_ruled_out(at: Int, tests: [Test], results: [Outcome?]) -> Bool {
+  require 0 <= at < tests.size, results.size == tests.size
+  decreases at
+
+  match tests[at].when {
+    :always => false
+    :positive(pool) =>
+      pool < at and (results[pool] == :negative or is_ruled_out(pool, tests, results))
+    :pointed_to(grid) => is_read(grid, results) and not meets_when(tests[at], tests, results)
+  }
+}
+
+// Whether a sample gets this call, if its own test is the one at this position.
+pub spec fn earns(call: Call, at: Int, tests: [Test], results: [Outcome?]) -> Bool {
+  require 0 <= at < tests.size, results.size == tests.size
+
+  match call {
+    :carrier => results[at] == :positive
+    :clear => results[at] == :negative or is_ruled_out(at, tests, results)
+    :waiting => results[at] is none and not is_ruled_out(at, tests, results)
+  }
+}
