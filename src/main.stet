@@ -11,8 +11,9 @@ import ./pipetting
 import ./plan { Plan, Request }
 import ./probability { Probability }
 import ./progress
-import ./schedule
+import ./schedule { Test }
 import ./screening { Screening }
+import ./screening_rules { are_in_order, is_own, pools_are_awaited }
 import ./worklist
 
 // Compares simple, nested and grid pooling, and prints a pipetting sheet for the layout with the
@@ -60,8 +61,10 @@ fn read_assay(file: cli.File) -> Assay {
   assay.parse(text) catch e { fail Failure { exit_code: 2, message: "{file.text()}: {e}" } }
 }
 
-fn read_screening(results: cli.File?, plan: Plan) -> Screening {
-  tests = schedule.tests_in(plan.steps)
+fn read_screening(results: cli.File?, take tests: List<Test>) -> Screening {
+  proved require are_in_order(tests)
+  claim if succeeds { identical(result.tests, old tests) }
+
   file = results else return Screening.start(tests)
   text = read_text(file)
   worklist.parse(text, tests) catch e {
@@ -152,6 +155,14 @@ fn run(options: Options) {
 
   claim before pipetting.sheet_text(steps) { last plan.make returned made and made.steps == steps }
 
+  // The calls are made by that plan's steps, whose tests are as screening.stet's lemmas require.
+  claim before schedule.tests_in(steps) { last plan.make returned made and made.steps == steps }
+  claim before progress.report(_, reported) {
+    pools_are_awaited(reported.tests) and every sample: Int {
+      reported.tests.count(test => is_own(test, sample)) == Int(1 <= sample <= options.samples)
+    }
+  }
+
   request = request_for(options, read_assay(options.rates))
   if request.portions == 0 {
     fail Failure { exit_code: 1, message: "--material isn't enough for one --portion" }
@@ -161,7 +172,7 @@ fn run(options: Options) {
   if not options.worklist and options.results is none {
     print(report_for(options, request, made))
   } else if made.chosen is some(chosen) {
-    so_far = read_screening(options.results, made)
+    so_far = read_screening(options.results, schedule.tests_in(made.steps))
     if options.worklist {
       print(worklist.csv_for(so_far))
     } else {

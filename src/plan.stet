@@ -91,6 +91,9 @@ pub fn make(request: Request) -> Plan {
   // No step waits on a pool that isn't there, isn't tested before it, or lacks one of its samples.
   claim sheet_rules.can_be_followed(result.steps)
 
+  // No pool is tested unless a later step depends on it.
+  claim sheet_rules.pools_are_followed_up(result.steps)
+
   // A name means just one pool, or the rows and columns of just one grid.
   claim sheet_rules.names_differ(result.steps) and sheet_rules.grids_are_apart(result.steps)
 

@@ -1,7 +1,7 @@
 // Turns the sheet's steps into separate tests, each of which takes one result.
-import ./screening_rules { are_in_order, is_own }
+import ./screening_rules { are_in_order, is_awaited, is_own, pools_are_awaited, reads }
 import ./sheet { Step }
-import ./sheet_rules { own_tests }
+import ./sheet_rules { follows_up, names_differ, own_tests, pools_are_followed_up }
 
 // A test's place in the schedule.
 pub type Position = Size
@@ -46,24 +46,50 @@ pub fn Test.has(self, sample: Int) -> Bool {
   }
 }
 
+// The pools that each sample goes into in the first round.
+type FirstPools = Map<Int, List<Position>>
+
 // Every test that the steps may ask for, in the printed sheet's order.
 pub fn tests_in(steps: [Step]) -> List<Test> {
-  claim are_in_order(result)
+  proved require names_differ(steps), pools_are_followed_up(steps)
+  claim are_in_order(result) and pools_are_awaited(result)
   claim every sample: Int {
     result.count(test => is_own(test, sample)) == own_tests(steps, sample)
   }
 
   in_order = sheet.by_round(steps)
-  var tests = List<Test>(), pools = Map<Text, Position>(), first_pools = Map<Int, List<Position>>()
+  prove names_differ(in_order)
+  prove every at, pool in in_order {
+    if pool.action is :mix(_) {
+      any later in at + 1..in_order.size { follows_up(in_order[later], pool) }
+    }
+  }
+
+  var tests = List<Test>(), pools = Map<Text, Position>(), first_pools: FirstPools = Map()
   for done, step in in_order {
     invariant are_in_order(tests)
     invariant every _, pool in pools { pool < tests.size }
-    invariant every _, firsts in first_pools {
-      every pool in firsts { pool < tests.size and tests[pool].when is :always }
+    invariant every sample: Int {
+      every pool: Position {
+        if starts_in(sample, pool, first_pools) {
+          pool < tests.size and tests[pool].when is :always
+        }
+      }
     }
 
     invariant every sample: Int {
       tests.count(test => is_own(test, sample)) == own_tests(in_order[..done], sample)
+    }
+
+    invariant every at: Position {
+      if at < tests.size and tests[at].subject is :pool(_, _) {
+        is_awaited(at, tests)
+          or any later in done..in_order.size { looks_up(in_order[later], at, pools, first_pools) }
+      }
+    }
+
+    invariant every later in done..in_order.size {
+      if in_order[later].action is :mix(tube) { not pools.has(tube) }
     }
 
     when: When = match step.trigger {
@@ -72,27 +98,88 @@ pub fn tests_in(steps: [Step]) -> List<Test> {
       :pointed_to(_) => :pointed_to(Frozen.of(grid_of(step.samples, first_pools)))
     }
 
+    spec (tests_before, pools_before, firsts_before) = (tests, pools, first_pools)
     match step.action {
       :mix(tube) => {
         pools[tube] = tests.size
-        if when is :always {
-          for sample in step.samples { first_pools.get_or_insert(sample, []).push(tests.size) }
-        }
+        if when is :always { add_first_pool(edit first_pools, tests.size, step.samples) }
 
         tests.push(Test { subject: :pool(tube, step.samples), when })
       }
       :each_alone => tests.append(step.samples.map(sample => Test { subject: :own(sample), when }))
+    }
+
+    prove every at: Position {
+      if is_awaited(at, tests_before) { is_awaited(at, tests) }
+    }
+
+    prove every at: Position {
+      if looks_up(step, at, pools_before, firsts_before) {
+        tests_before.size < tests.size and reads(tests[tests_before.size], at)
+      }
+    }
+
+    prove every later in in_order {
+      every at: Position {
+        if looks_up(later, at, pools_before, firsts_before) {
+          looks_up(later, at, pools, first_pools)
+        }
+      }
+    }
+
+    prove every later in in_order {
+      if step.action is :mix(_) and follows_up(later, step) {
+        looks_up(later, tests_before.size, pools, first_pools)
+      }
     }
   }
 
   tests
 }
 
-// `first_pools` has the pools that each sample goes into in the first round.
-fn grid_of(samples: [Int], first_pools: Map<Int, List<Position>>) -> Grid {
+// The step's tests will read the pool at this position.
+spec fn looks_up(
+  step: Step,
+  pool: Position,
+  pools: Map<Text, Position>,
+  first_pools: FirstPools,
+) -> Bool {
+  step.samples.size > 0 and match step.trigger {
+    :always => false
+    :positive(tube) => pools.get(tube) == pool
+    :pointed_to(_) => any sample in step.samples { starts_in(sample, pool, first_pools) }
+  }
+}
+
+spec fn starts_in(sample: Int, pool: Position, first_pools: FirstPools) -> Bool {
+  first_pools.get(sample) is some(firsts) and firsts.has(pool)
+}
+
+fn add_first_pool(edit first_pools: FirstPools, pool: Position, samples: [Int]) {
+  claim every sample: Int {
+    every at: Position {
+      starts_in(sample, at, first_pools)
+        == (starts_in(sample, at, old first_pools) or (at == pool and samples.has(sample)))
+    }
+  }
+
+  for done, added in samples {
+    invariant every sample: Int {
+      every at: Position {
+        starts_in(sample, at, first_pools)
+          == (starts_in(sample, at, old first_pools)
+            or (at == pool and samples[..done].has(sample)))
+      }
+    }
+
+    first_pools.get_or_insert(added, []).push(pool)
+  }
+}
+
+fn grid_of(samples: [Int], first_pools: FirstPools) -> Grid {
   claim every line: Position {
     (result.rows.has(line) or result.columns.has(line))
-      == any sample in samples { first_pools.get(sample) is some(firsts) and firsts.has(line) }
+      == any sample in samples { starts_in(sample, line, first_pools) }
   }
 
   var grid = Grid { rows: Set(), columns: Set() }

@@ -4,7 +4,7 @@ part proofs/screening
 import ./schedule { Grid, Position, Test }
 import ./screening_rules {
   any_positive, are_in_order, earns, follow_sheet, is_in_positive, is_own, is_read, is_ruled_out,
-  meets_when, points_to,
+  meets_when, points_to, pools_are_awaited, reads,
 }
 
 pub type Outcome = positive | negative
@@ -230,5 +230,19 @@ pub proof fn no_sample_is_stranded(screening: Screening, sample: Int) {
     if earns(:waiting, at, screening.tests, screening.results) { screening.has_due_test() }
   } by {
     waits_on_due_test(at, screening)
+  }
+}
+
+pub proof fn no_test_is_needless(screening: Screening) {
+  require pools_are_awaited(screening.tests), screening.has_due_test()
+  claim any sample: Int { screening.gives(:waiting, sample) }
+
+  prove every at, test in screening.tests {
+    if screening.results[at] is none and meets_when(test, screening.tests, screening.results) {
+      any sample: Int { screening.gives(:waiting, sample) }
+    }
+  } by {
+    ruled_out_is_not_done(at, screening.tests, screening.results)
+    keeps_sample_waiting(at, screening)
   }
 }

@@ -22,6 +22,16 @@ pub spec fn are_in_order(tests: [Test]) -> Bool {
   }
 }
 
+pub spec fn is_awaited(pool: Position, tests: [Test]) -> Bool {
+  any test in tests { reads(test, pool) }
+}
+
+pub spec fn pools_are_awaited(tests: [Test]) -> Bool {
+  every at: Position {
+    if at < tests.size and tests[at].subject is :pool(_, _) { is_awaited(at, tests) }
+  }
+}
+
 pub spec fn is_own(test: Test, sample: Int) -> Bool {
   test.subject is :own(only) and only == sample
 }

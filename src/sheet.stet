@@ -4,7 +4,8 @@ part proofs/sheet, proofs/tube_names
 import ./assay { Count }
 import ./layout { Layout, Side, splits_of }
 import ./sheet_rules {
-  can_be_followed, carry_out, covers, grids_are_apart, names_differ, pools_fit, starts,
+  can_be_followed, carry_out, covers, grids_are_apart, names_differ, pools_are_followed_up,
+  pools_fit, starts,
 }
 
 // When a step is carried out.
@@ -27,6 +28,7 @@ pub fn steps_for(layout: Layout, samples: Count) -> List<Step> {
   claim starts(result, 1, samples + 1)
   claim can_be_followed(result) and names_differ(result) and grids_are_apart(result)
   claim carry_out(result, layout, samples)
+  claim pools_are_followed_up(result)
   claim every largest: Int {
     if layout.fits(largest) { pools_fit(result, largest) }
   }
@@ -46,6 +48,8 @@ fn pool_steps(first: Int, end: Int, sizes: [Count], round: Int, trigger: Trigger
   proved require first < end, trigger is not :pointed_to(_)
   claim are_pools(result, first, end, end, sizes, round, trigger)
   claim names_differ(result) and are_named_from(result, stem_for(trigger))
+  claim pools_are_followed_up(result)
+  claim result.size > 0 and result[0].trigger == trigger and result[0].round == round
 
   if sizes.is_empty() {
     return [Step { round, trigger, action: :each_alone, samples: numbers(first, end) }]
@@ -56,6 +60,12 @@ fn pool_steps(first: Int, end: Int, sizes: [Count], round: Int, trigger: Trigger
     invariant first <= start <= end and (start == end or (start - first) % sizes[0] == 0)
     invariant are_pools(steps, first, start, end, sizes, round, trigger)
     invariant are_named_apart(steps, stem_for(trigger), position)
+    invariant pools_are_followed_up(steps)
+    invariant if steps.is_empty() {
+      start == first
+    } else {
+      steps[0].trigger == trigger and steps[0].round == round
+    }
 
     size = min(sizes[0], end - start)
     samples = numbers(start, start + size)
@@ -83,6 +93,7 @@ fn grids_steps(end: Int, rows: Side, columns: Side) -> List<Step> {
   require end >= 1
   claim are_grids(result, end, end, rows, columns)
   claim names_differ(result) and grids_are_apart(result)
+  claim pools_are_followed_up(result)
 
   var steps = List<Step>(), start = 1, position = 1
   while start < end {
@@ -90,6 +101,7 @@ fn grids_steps(end: Int, rows: Side, columns: Side) -> List<Step> {
     invariant are_grids(steps, start, end, rows, columns)
     invariant are_grids_named_apart(steps, position)
       and (start == end or are_named_from(steps, "G"))
+    invariant pools_are_followed_up(steps)
 
     size = min(rows * columns, end - start)
     proof block_starts_at(start, 1, rows * columns)
@@ -114,6 +126,7 @@ fn grid_steps(grid: Str, first: Int, end: Int, columns: Side) -> List<Step> {
   proved require end - first > columns
   claim is_grid(result, first, end, columns)
   claim is_named_as_grid(result, grid)
+  claim pools_are_followed_up(result)
 
   samples = numbers(first, end)
   var steps = List<Step>()

@@ -77,6 +77,25 @@ pub spec fn can_be_followed(steps: [Step]) -> Bool {
   every step in steps { can_be_reached(step, steps) }
 }
 
+// Whether the step is carried out depends on this pool's result.
+pub spec fn follows_up(step: Step, pool: Step) -> Bool {
+  step.round > pool.round and step.samples.size > 0 and match step.trigger {
+    :always => false
+    :positive(tube) => pool.action is :mix(name) and name == tube
+    :pointed_to(_) =>
+      pool.trigger is :always and pool.samples.size > 0 and step.samples.has(pool.samples[0])
+  }
+}
+
+// No pool is tested for nothing.
+pub spec fn pools_are_followed_up(steps: [Step]) -> Bool {
+  every pool in steps {
+    if pool.action is :mix(_) {
+      any step in steps { follows_up(step, pool) }
+    }
+  }
+}
+
 // No two pools have the same name.
 pub spec fn names_differ(steps: [Step]) -> Bool {
   every j in 0..steps.size {

@@ -30,3 +30,16 @@ proof fn waits_on_due_test(at: Int, screening: Screening) {
 
   if screening.tests[at].when is :positive(pool) { waits_on_due_test(pool, screening) }
 }
+
+proof fn keeps_sample_waiting(at: Int, screening: Screening) {
+  require pools_are_awaited(screening.tests), 0 <= at < screening.tests.size
+  require earns(:waiting, at, screening.tests, screening.results)
+  claim any sample: Int { screening.gives(:waiting, sample) }
+  decreases screening.tests.size - at
+
+  if screening.tests[at].subject is :own(sample) {
+    prove screening.gives(:waiting, sample)
+  } else if screening.tests.find_where(test => reads(test, at)) is some(next) {
+    keeps_sample_waiting(next, screening)
+  }
+}
