@@ -1,4 +1,6 @@
 // Turns the sheet's steps into separate tests, each of which takes one result.
+part proofs/schedule
+
 import ./screening_rules { are_in_order, is_awaited, is_own, pools_are_awaited, reads }
 import ./sheet { Step }
 import ./sheet_rules { follows_up, names_differ, own_tests, pools_are_followed_up }
@@ -81,6 +83,7 @@ pub fn tests_in(steps: [Step]) -> List<Test> {
       tests.count(test => is_own(test, sample)) == own_tests(in_order[..done], sample)
     }
 
+    // Each pool so far is read by a test, or will be by one of the steps that are left.
     invariant every at: Position {
       if at < tests.size and tests[at].subject is :pool(_, _) {
         is_awaited(at, tests)
@@ -135,24 +138,6 @@ pub fn tests_in(steps: [Step]) -> List<Test> {
   }
 
   tests
-}
-
-// The step's tests will read the pool at this position.
-spec fn looks_up(
-  step: Step,
-  pool: Position,
-  pools: Map<Text, Position>,
-  first_pools: FirstPools,
-) -> Bool {
-  step.samples.size > 0 and match step.trigger {
-    :always => false
-    :positive(tube) => pools.get(tube) == pool
-    :pointed_to(_) => any sample in step.samples { starts_in(sample, pool, first_pools) }
-  }
-}
-
-spec fn starts_in(sample: Int, pool: Position, first_pools: FirstPools) -> Bool {
-  first_pools.get(sample) is some(firsts) and firsts.has(pool)
 }
 
 fn add_first_pool(edit first_pools: FirstPools, pool: Position, samples: [Int]) {

@@ -61,7 +61,6 @@ pub fn Screening.new(take tests: List<Test>, take results: List<Outcome?>) -> Sc
 
   for at, test in tests {
     if results[at] is not none and need_of(at, tests, results) is not :called_for {
-      proof if follow_sheet(tests, results) { ruled_out_is_not_done(at, tests, results) }
       fail NotCalledFor { test: test.name() }
     }
   }
@@ -101,12 +100,6 @@ pub fn Screening.samples_called(self, call: Call) -> List<Int> {
 
   var samples = List<Int>()
   for at, test in @tests {
-    invariant every sample: Int {
-      samples.has(sample) == any i in 0..at {
-        is_own(@tests[i], sample) and earns(call, i, @tests, @results)
-      }
-    }
-
     proof ruled_out_is_not_done(at, @tests, @results)
     :own(sample) = test.subject else continue
     if call_for(@results[at], need_of(at, @tests, @results)) == call { samples.push(sample) }
@@ -196,7 +189,6 @@ pub proof fn has_one_call(screening: Screening, sample: Int) {
     == 1
 
   if screening.tests.find_where(test => is_own(test, sample)) is some(at) {
-    prove every other, test in screening.tests { is_own(test, sample) == (other == at) }
     ruled_out_is_not_done(at, screening.tests, screening.results)
   }
 }
@@ -222,14 +214,13 @@ pub proof fn further_results_cancel_no_test(earlier: Screening, later: Screening
   claim meets_when(test, later.tests, later.results)
 }
 
+// This and the next say that nothing is due exactly when no sample is waiting.
 pub proof fn no_sample_is_stranded(screening: Screening, sample: Int) {
   require screening.gives(:waiting, sample)
   claim screening.has_due_test()
 
   prove every at in 0..screening.tests.size {
     if earns(:waiting, at, screening.tests, screening.results) { screening.has_due_test() }
-  } by {
-    waits_on_due_test(at, screening)
   }
 }
 

@@ -95,11 +95,6 @@ fn from_rows(rows: [Row], take tests: List<Test>) -> Screening {
 
   var results: List<Outcome?> = List.filled(tests.size, none), listed = Set<Position>()
   for done, row in rows {
-    invariant results.size == tests.size
-    invariant every i, test in tests {
-      results[i] is none or any earlier in rows { earlier.records(test, results[i]) }
-    }
-
     invariant every earlier in rows[..done] {
       any i in listed { i < tests.size and earlier.records(tests[i], results[i]) }
     }

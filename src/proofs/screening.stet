@@ -23,14 +23,6 @@ proof fn stays_ruled_out(at: Int, tests: [Test], earlier: [Outcome?], later: [Ou
   }
 }
 
-proof fn waits_on_due_test(at: Int, screening: Screening) {
-  require 0 <= at < screening.tests.size
-  claim if earns(:waiting, at, screening.tests, screening.results) { screening.has_due_test() }
-  decreases at
-
-  if screening.tests[at].when is :positive(pool) { waits_on_due_test(pool, screening) }
-}
-
 proof fn keeps_sample_waiting(at: Int, screening: Screening) {
   require pools_are_awaited(screening.tests), 0 <= at < screening.tests.size
   require earns(:waiting, at, screening.tests, screening.results)
