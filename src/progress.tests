@@ -20,6 +20,11 @@ fn expect_agreement(bench: Bench, layout: Layout, samples: Count) {
   printed = report(layout, so_far)
   expect printed == bench.report(comparison.layout_name(layout))
   expect printed.contains(", 0 due\n") == printed.contains("Waiting: none\n")
+
+  // Whatever the rules say, a sample that has never been in a negative test mustn't be cleared.
+  negatives = bench.tubes.filter(tube => bench.results.get(tube.name) == "negative")
+  expect so_far.samples_called(:clear)
+    .all(sample => negatives.any(tube => tube.samples.has(sample)))
 }
 
 test "every state that a small screening can reach agrees with the sheet" {
