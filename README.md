@@ -1,6 +1,6 @@
 # poolplan
 
-Plans how to find the few samples that carry a marker by testing mixtures. It compares simple pools, nested pools and row-and-column grids by their exact expected tests and errors, and prints a pipetting sheet for the cheapest layout that meets your limit on misses.
+Plans how to find the few samples that carry a marker by testing mixtures. It compares simple pools, nested pools and row-and-column grids by their exact expected tests and errors, and prints a pipetting sheet for the cheapest layout that meets your limit on misses. It then reads your results back, and says which tests are due and which samples are carriers.
 
 ## Running it
 Build it with `stet build -o tmp/poolplan`, and then:
@@ -27,8 +27,10 @@ Portions is the most that any sample gives. Tests, Missed and False alarms are e
 | `--max-miss-rate RATE`, `--max-missed NUMBER` | The limit on misses, as a share of the carriers or as an expected number. Give either or both. A share needs a frequency above 0, so if you expect no carriers, give a small one such as `0.01%`. |
 | `--all` | List every candidate. |
 | `--exact` | Print every digit of the chosen layout's expected tests, misses and false alarms. |
+| `--worklist` | Print only the tests that are called for, done or due, as CSV to fill in. |
+| `--results FILE` | Read that CSV, and print only the calls and the due tests. With `--worklist`, print the next worklist. |
 
-An option that takes a value is refused if it's given twice.
+An option that takes a value is refused if it's given twice. `--worklist` and `--results` are refused with `--all` or `--exact`.
 
 The file of rates is CSV. A row gives the chance that a pool with a carrier tests negative, which is where dilution shows, and the chance that a pool without one tests positive. A size that isn't listed takes the rates of the next larger one, and no pool is larger than the largest listed.
 
@@ -37,7 +39,63 @@ The file of rates is CSV. A row gives the chance that a pool with a carrier test
     8,1.5%,0.3%
     16,4%,0.4%
 
-The exit code is 0 for a plan, 1 if no layout is acceptable, 2 for a bad option or file, and 3 if the output couldn't be written. A closed pipe, as with `| head`, ends it quietly with 141.
+The exit code is 0 for a plan or a screening, finished or not, 1 if no layout is acceptable, 2 for a bad option or file, and 3 if the output couldn't be written. A closed pipe, as with `| head`, ends it quietly with 141.
+
+## A screening
+Give the same options every time, since they choose the layout. Start with the first worklist:
+
+    options='--samples 26 --frequency 1.5% --rates examples/rates.csv --material 3 --max-miss-rate 4%'
+    tmp/poolplan $options --worklist > first.csv
+
+Do its tests, and fill in the last column:
+
+    test,samples,result
+    P1,1 2 3 4 5 6 7 8 9,negative
+    P2,10 11 12 13 14 15 16 17 18,positive
+    P3,19 20 21 22 23 24 25 26,negative
+
+At any point, `tmp/poolplan $options --results first.csv` says how things stand:
+
+    Layout: nested pools of 9 > 3
+    Tests: 3 done, 3 due
+    Carriers: none
+    Clear: 1-9, 19-26
+    Waiting: 10-18
+    Unexplained: none
+    Due P2.1: 10-12
+    Due P2.2: 13-15
+    Due P2.3: 16-18
+
+The next worklist keeps those results, and adds the due tests. **Send it to a new file,** because the shell empties the file after `>` before it can be read.
+
+    tmp/poolplan $options --results first.csv --worklist > second.csv
+
+Fill in its new rows:
+
+    P2.1,10 11 12,negative
+    P2.2,13 14 15,positive
+    P2.3,16 17 18,negative
+
+Then do the same again. `S13` is sample 13's own test.
+
+    tmp/poolplan $options --results second.csv --worklist > third.csv
+
+    S13,13,negative
+    S14,14,positive
+    S15,15,negative
+
+Nothing is due now, and `tmp/poolplan $options --results third.csv` has the calls:
+
+    Layout: nested pools of 9 > 3
+    Tests: 9 done, 0 due
+    Carriers: 14
+    Clear: 1-13, 15-26
+    Waiting: none
+    Unexplained: none
+
+A sample is a carrier if its own test is positive. It's clear if that test is negative, or is ruled out by a negative pool or by its grid's rule. Otherwise it's waiting, as is every sample of a grid that lacks a row's or a column's result. Unexplained names each positive pool whose samples are all clear. It may hide a missed carrier, but it changes no call.
+
+In the file, rows, columns and a row's samples may be in any order, other columns are ignored, and cells are trimmed. A result is `positive` or `negative`, in any letter case. An empty one or a missing row means not done. The file is refused, with the test's name, if a test isn't on the sheet, is listed twice, has other samples than on the sheet, has any other word as its result, or has a result but isn't called for.
 
 ## The candidates
 A candidate needs no more portions than there are, and names no pool that's larger than the batch or than the rates go.
@@ -61,8 +119,16 @@ Proved of the steps that the sheet is printed from:
 - They have every sample and no other. Each sample is in a step that's always carried out, and is listed exactly once to be tested alone.
 - No sample is listed more often than its material has portions, even within one step.
 - A step that waits on a pool names one that's tested in the round before, and that has all of the step's samples. A grid's retest comes after a row and a column for each of its samples.
+- Every pool has a later step that depends on it.
 - No two pools have the same name, and a grid's rows and columns have only that grid's samples.
 - No pool has more samples than the largest size in the rates.
+
+Proved of a screening, whose tests are listed from those steps:
+- Each sample has one test of its own, and is just one of carrier, clear and waiting, by the rules above. Only its own positive test makes it a carrier.
+- A test is due exactly when the results meet its When and it has no result. A result for a test that isn't called for is refused.
+- Further results never change a carrier or a clear sample, and never cancel a test that was called for.
+- Nothing is due exactly when no sample is waiting.
+- Each result comes from a row with that test's name and just its samples, and no row's result is lost or changed.
 
 Proved of the numbers:
 - A rate or a limit that's accepted has exactly the value that you wrote, and a rate is from 0 to 1.
@@ -72,5 +138,6 @@ Proved of the numbers:
 Only tested:
 - The formulas for the figures, so it isn't proved that they're what you should expect from the sheet. They're compared digit for digit, with imperfect tests, in two ways. One follows the steps for every set of carriers and every test result, for up to seven samples in pools, eight in grids, and a full grid of 3 x 3. The other is a separate model that reads only the steps. It's tried on pools for up to 997 samples, on grids of 10 x 10, 8 x 12 and 24 x 4 for 377, and on generated rates and layouts.
 - Printing the table and the sheet. The printed sheet is read back and compared with the steps, and the chosen layout's printed figures with what the model expects from that sheet.
+- That a screening's tests have the sheet's names, samples, Whens and order, which the proofs above rely on. So are Unexplained, and printing the worklist and the calls. All of these are compared with a separate model that reads the printed sheet, in every state that seven small screenings can reach, and after each result of generated ones with up to 50 samples. The built program also screens 100,003 samples alone, in nested pools and in grids.
 - How ties are broken, and which layout is shown for a kind that misses too many.
 - Splitting up the command line and the CSV, reading whole numbers and amounts, which inputs are refused, and the exit codes.
