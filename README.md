@@ -128,7 +128,7 @@ Proved of a screening, whose tests are listed from those steps:
 - A test is due exactly when the results meet its When and it has no result. A result for a test that isn't called for is refused.
 - Further results never change a carrier or a clear sample, and never cancel a test that was called for.
 - Nothing is due exactly when no sample is waiting.
-- Each result comes from a row with that test's name and just its samples, and no row's result is lost or changed.
+- Each result comes from a row with that test's name and just its samples, and no row's result is lost or changed. Splitting the file into rows, and skipping the blank ones, is only tested.
 
 Proved of the numbers:
 - A rate or a limit that's accepted has exactly the value that you wrote, and a rate is from 0 to 1.
@@ -140,4 +140,4 @@ Only tested:
 - Printing the table and the sheet. The printed sheet is read back and compared with the steps, and the chosen layout's printed figures with what the model expects from that sheet.
 - That a screening's tests have the sheet's names, samples, Whens and order, which the proofs above rely on. So are Unexplained, and printing the worklist and the calls. All of these are compared with a separate model that reads the printed sheet, in every state that seven small screenings can reach, and after each result of generated ones with up to 50 samples. The built program also screens 100,003 samples alone, in nested pools and in grids.
 - How ties are broken, and which layout is shown for a kind that misses too many.
-- Splitting up the command line and the CSV, reading whole numbers and amounts, which inputs are refused, and the exit codes.
+- Splitting up the command line and the CSV, reading whole numbers and amounts, which other inputs are refused, and the exit codes.
