@@ -1,17 +1,19 @@
 # Notes
 
 ## Open questions about the spec
-None.
+- **Should a failed test be repeated when the material has no portion to spare?** The ticket says that it's due again, but a repeat is pipetted afresh, and the layout may already need every portion. With material for 3 tests and pools of 9 > 3, a repeat of P2 could need sample 10 four times. I kept rule 2, so that test is stuck after one failure. The other way is to repeat a pool while there's any material, and risk having none left for a carrier's own test. With twice the layout's portions, this never comes up.
 
 ## Rules that must always hold
 1. Every sample is in the layout, including leftovers that make a smaller pool.
-2. No sample is needed more often than its material allows, even if every test is positive.
+2. No sample is needed more often than its material allows, even if every test is positive. Failed runs and repeats count too.
 3. The chosen layout meets my limit on misses, and no candidate that meets it has fewer expected tests. If any candidate meets it, I get a layout.
 4. The figures are exactly what I should expect if I follow the sheet. Nothing is rounded until it's printed.
 5. No pool is larger than the largest that I have error rates for.
 6. Every sample is just one of carrier, clear and waiting. Only its own positive test makes it a carrier, and further results never change a carrier or a clear sample.
-7. Doing the due tests, in any order, does just the tests that the sheet asks for. Nothing is due exactly when no sample is waiting.
+7. Doing the due tests, in any order, does just the tests that the sheet asks for, and their repeats, as far as none is stuck. Nothing is due or stuck exactly when no sample is waiting.
 8. A result is never applied to other samples than its row lists.
+9. A failed run never makes a sample a carrier or clear.
+10. The next worklist loses no failed run, and reading it back gives the same report.
 
 ## Other rules
 Planning:
@@ -33,4 +35,9 @@ Reading results:
 - The layout is chosen before the results are read. So if none is acceptable, the exit code is 1 even if the file of results is bad too.
 - A test's name has to be written as on the sheet, so `p1` and `S017` are refused. So are samples that are given as a range, or that have one twice.
 - A row with no test, samples or result is skipped, since that's how a spreadsheet saves a blank one.
-- A refusal names the first bad row in the file. Results that aren't called for are looked for last, and the first of them on the sheet is named.
+- A refusal names the first bad row in the file. Results and failed runs that aren't called for are looked for last, and the first of them on the sheet is named.
+
+Repeats:
+- A sample's spare portions are what's left after every run so far, failed or not, and one for each of its tests on the sheet that hasn't been run. That includes a grid's retest, whatever the rows and columns so far say.
+- If a grid's row and column have both failed, and the sample that they share has one portion to spare, the row is due and the column is stuck. A repeat that's already in the file keeps its portion.
+- A repeat that was run with no portion to spare is still read, and its result counts. A test that's called for is then stuck, even if it never failed, if one of its samples has too little left to finish the sheet.
