@@ -5,7 +5,7 @@ import ./pipetting { runs_in }
 import ./screening { Screening }
 
 pub fn report(layout: Layout, screening: Screening) -> Text {
-  due = screening.due()
+  due = screening.tests_that_are(:due)
   var text: Text = """
     Layout: {comparison.layout_name(layout)}
     Tests: {screening.results.count(outcome => outcome is not none)} done, {due.size} due

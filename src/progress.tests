@@ -46,9 +46,11 @@ test "every state that a small screening can reach agrees with the sheet" {
     expect_agreement(bench, layout, samples)
     for outcome in ["positive", "negative"] {
       for tube in bench.tubes.filter(tube => not bench.is_called_for(tube)) {
-        expect read_back(so_far + tube.row(outcome), layout, samples) fails screening.NotCalledFor {
-          ..,
-        }
+        expect read_back(
+          so_far + tube.row(outcome),
+          layout,
+          samples,
+        ) fails screening.NotCalledFor.has_result(_)
       }
 
       for tube in bench.due() {

@@ -3,8 +3,8 @@ part proofs/screening
 
 import ./schedule { Grid, Position, Test }
 import ./screening_rules {
-  any_positive, are_in_order, earns, follow_sheet, is_in_positive, is_own, is_read, is_ruled_out,
-  meets_when, points_to, pools_are_awaited, reads,
+  any_positive, are_called_for, are_in_order, earns, follow_sheet, is_in_positive, is_own, is_read,
+  is_ruled_out, meets_when, points_to, pools_are_awaited, reads,
 }
 
 pub type Outcome = positive | negative
@@ -14,9 +14,22 @@ pub type Need = called_for | ruled_out | undecided
 
 pub type Call = carrier | clear | waiting
 
-// Each test has its result at the same position, or none if it isn't done.
-pub type Screening { pub readonly tests: List<Test>, pub readonly results: List<Outcome?> }
-  where results.size == tests.size
+// A test that fails is repeated once.
+pub const max_runs = 2
+
+// How many of a test's runs gave no reading.
+pub type Failures = Int where 0 <= it <= max_runs
+
+// A stuck test is called for and has no result, but is left to be dealt with by hand.
+pub type Status = not_called_for | done | due | stuck
+
+// The lists have an item for each test, at the same position.
+pub type Screening {
+  pub readonly tests: List<Test>,
+  pub readonly results: List<Outcome?>,  // none if the test isn't done
+  pub readonly failures: List<Failures>,
+  pub readonly statuses: List<Status>,
+} where results.size == tests.size, failures.size == tests.size, statuses.size == tests.size
   claim are_in_order(@tests) and follow_sheet(@tests, @results)
 
 pub spec fn Screening.gives(self, call: Call, sample: Int) -> Bool {
@@ -33,11 +46,14 @@ pub spec fn Screening.continues(self, earlier: Screening) -> Bool {
     and every at, outcome in earlier.results { outcome is none or @results[at] == outcome }
 }
 
-pub data NotCalledFor { test: Text }
+pub type NotCalledFor = has_result(test: Text) | has_failed(test: Text)
 
 pub NotCalledFor is Shown {
   fn text(self) -> Text {
-    "{@test} has a result, but the other results don't call for it"
+    match self {
+      :has_result(test) => "{test} has a result, but the other results don't call for it"
+      :has_failed(test) => "{test} has a failed run, but the results don't call for it"
+    }
   }
 }
 
@@ -46,52 +62,64 @@ pub fn Screening.start(take tests: List<Test>) -> Screening {
   claim identical(result.tests, old tests) and result.results.all(outcome => outcome is none)
 
   results: List<Outcome?> = List.filled(tests.size, none)
-  Screening { tests, results }
+  failures: List<Failures> = List.filled(tests.size, 0)
+  statuses = statuses_of(tests, results, failures)
+  Screening { tests, results, failures, statuses }
 }
 
-// Of the results that aren't called for, this fails with the first on the sheet, since the later
-// ones may only follow from it.
-pub fn Screening.new(take tests: List<Test>, take results: List<Outcome?>) -> Screening {
-  require results.size == tests.size
+// Of the runs that aren't called for, this fails with the first on the sheet, since the later ones
+// may only follow from it.
+pub fn Screening.new(
+  take tests: List<Test>,
+  take results: List<Outcome?>,
+  take failures: List<Failures>,
+) -> Screening {
+  require results.size == tests.size, failures.size == tests.size
   proved require are_in_order(tests)
-  claim succeeds == follow_sheet(old tests, old results)
+  claim succeeds
+    == (follow_sheet(old tests, old results)
+      and are_called_for(old failures, old tests, old results))
   claim if succeeds {
-    identical(result.tests, old tests) and result.results == old results
+    identical(result.tests, old tests)
+      and result.results == old results
+      and result.failures == old failures
   }
 
   for at, test in tests {
-    if results[at] is not none and need_of(at, tests, results) is not :called_for {
-      fail NotCalledFor { test: test.name() }
-    }
+    if results[at] is none and failures[at] == 0 { continue }
+    if need_of(at, tests, results) is :called_for { continue }
+    if results[at] is none { fail NotCalledFor.has_failed(test.name()) }
+    fail NotCalledFor.has_result(test.name())
   }
 
-  Screening { tests, results }
+  statuses = statuses_of(tests, results, failures)
+  Screening { tests, results, failures, statuses }
 }
 
-pub fn Screening.is_called_for(self, at: Position) -> Bool {
-  require at < @tests.size
-  claim result == meets_when(@tests[at], @tests, @results)
+fn statuses_of(tests: [Test], results: [Outcome?], failures: [Failures]) -> List<Status> {
+  proved require are_in_order(tests), follow_sheet(tests, results), failures.size == tests.size
 
-  proof ruled_out_is_not_done(at, @tests, @results)
-  need_of(at, @tests, @results) is :called_for
+  List.filled_by(tests.size, at => {
+    if results[at] is not none { return Status.done }
+    if need_of(at, tests, results) is not :called_for { return :not_called_for }
+    if failures[at] < max_runs { :due } else { :stuck }
+  })
 }
 
-// The tests that are called for and have no result, in the sheet's order.
-pub fn Screening.due(self) -> List<Test> {
-  claim result.is_empty() == not @has_due_test()
+// In the sheet's order.
+pub fn Screening.tests_that_are(self, status: Status) -> List<Test> {
+  claim result.is_empty() == not @statuses.has(status)
   claim identical(
     result,
-    range_list(0, @tests.size)
-      .filter(at => @results[at] is none and meets_when(@tests[at], @tests, @results))
-      .map(at => @tests[at]),
+    range_list(0, @tests.size).filter(at => @statuses[at] == status).map(at => @tests[at]),
   )
 
-  var due = List<Test>()
+  var found = List<Test>()
   for at, test in @tests {
-    if @results[at] is none and @is_called_for(at) { due.push(test) }
+    if @statuses[at] == status { found.push(test) }
   }
 
-  due
+  found
 }
 
 // In ascending order.

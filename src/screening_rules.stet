@@ -1,6 +1,6 @@
 // What the claims say about a screening's tests and results. None of this runs.
 import ./schedule { Grid, Position, Test }
-import ./screening { Call, Outcome }
+import ./screening { Call, Failures, Outcome }
 
 // Whether the test's When reads the result at this position.
 pub spec fn reads(test: Test, pool: Position) -> Bool {
@@ -82,6 +82,12 @@ pub spec fn meets_when(test: Test, tests: [Test], results: [Outcome?]) -> Bool {
 pub spec fn follow_sheet(tests: [Test], results: [Outcome?]) -> Bool {
   results.size == tests.size
     and every at, test in tests { results[at] is none or meets_when(test, tests, results) }
+}
+
+// Only tests that are called for have failed runs.
+pub spec fn are_called_for(failures: [Failures], tests: [Test], results: [Outcome?]) -> Bool {
+  failures.size == tests.size
+    and every at, test in tests { failures[at] == 0 or meets_when(test, tests, results) }
 }
 
 // The test depends on a negative pool, or its grid's rule has passed it over.

@@ -1,7 +1,7 @@
 // The CSV that goes to the bench with a row for each test, and comes back with their results.
 import csv
 import ./schedule { Position, Test }
-import ./screening { Outcome, Screening }
+import ./screening { Failures, Outcome, Screening }
 import ./screening_rules { are_in_order }
 
 data Row { test: Text, samples: Text, result: Text }
@@ -31,7 +31,7 @@ pub fn csv_for(screening: Screening) -> Text {
   var out = csv.Writer.for_programs(',', line_ending: :lf)
   out.write_header<Row>()
   for at, test in screening.tests {
-    if not screening.is_called_for(at) { continue }
+    if screening.statuses[at] is :not_called_for { continue }
 
     // A spreadsheet would turn a range into a date.
     samples = test.samples().map(sample => "{sample}").join(" ")
@@ -107,7 +107,8 @@ fn from_rows(rows: [Row], take tests: List<Test>) -> Screening {
     prove row.records(tests[at], results[at])
   }
 
-  Screening.new(tests, results)
+  failures: List<Failures> = List.filled(tests.size, 0)
+  Screening.new(tests, results, failures)
 }
 
 // Whether the cell has each of these samples once, in any order, and nothing else.
