@@ -491,7 +491,16 @@ test "a bad file of results is refused, with the row's test" with scenarios {
     ),
     ("{start},\nP4,27 28,\n", `the test "P4" isn't on the sheet (have the options changed?)`),
     ("{start},\nS3,3,\nS3,3,\n", "S3 is listed twice"),
-    ("{start},faint\n", "the result of P2 must be positive, negative or empty"),
+    ("{start},faint\n", "the result of P2 must be positive, negative, failed or empty"),
+    (
+      "{start},failed\nP2,10 11 12 13 14 15 16 17 18,failed\nP2,10 11 12 13 14 15 16 17 18,negative",
+      "P2 is listed more than twice",
+    ),
+    (
+      "{start},failed\nP2.1,10 11 12,negative\n",
+      "P2.1 has a result, but the other results don't call for it",
+    ),
+    ("{start},\nP1.2,4 5 6,failed\n", "P1.2 has a failed run, but the results don't call for it"),
     ("test,result\n", "samples: there's no column with this name, on line 1"),
     ("test,samples\nS3,3\n", "result: there's no column with this name, on line 1"),
     ("", "test: there's no column with this name, on line 1"),
@@ -503,5 +512,36 @@ test "a bad file of results is refused, with the row's test" with scenarios {
       write_file("results.csv", results)
       expect refusal("{options} results.csv") == "poolplan: results.csv: {message}"
     }
+  })
+}
+
+// The choice is the same as for nested_26, and each sample has four portions to spare.
+const spare_26 =
+  "--samples 26 --frequency 1.5% --rates rates.csv --material 300 --portion 40 --max-miss-rate 4%"
+
+test "the next worklist keeps the failed runs, and adds their repeats" with scenarios {
+  results = """
+    test,samples,result
+    P3,19 20 21 22 23 24 25 26,positive
+    P1,1 2 3 4 5 6 7 8 9, FAILED 
+    P3.2,22 23 24,Failed
+    P2,10 11 12 13 14 15 16 17 18,negative
+    P3,19 20 21 22 23 24 25 26,failed
+    P1,1 2 3 4 5 6 7 8 9,failed
+    P3.1,19 20 21,negative
+    """
+  with_results(results, () => {
+    expect output_of("{spare_26} --results results.csv --worklist") == """
+      test,samples,result
+      P1,1 2 3 4 5 6 7 8 9,failed
+      P1,1 2 3 4 5 6 7 8 9,failed
+      P2,10 11 12 13 14 15 16 17 18,negative
+      P3,19 20 21 22 23 24 25 26,failed
+      P3,19 20 21 22 23 24 25 26,positive
+      P3.1,19 20 21,negative
+      P3.2,22 23 24,failed
+      P3.2,22 23 24,
+      P3.3,25 26,
+      """
   })
 }

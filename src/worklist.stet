@@ -1,7 +1,7 @@
-// The CSV that goes to the bench with a row for each test, and comes back with their results.
+// The CSV that goes to the bench with a row for each run, and comes back with their results.
 import csv
 import ./schedule { Position, Test }
-import ./screening { Failures, Outcome, Screening }
+import ./screening { Failures, Outcome, Screening, max_runs }
 import ./screening_rules { are_in_order }
 
 data Row { test: Text, samples: Text, result: Text }
@@ -11,6 +11,7 @@ Row is csv.Csv
 pub type BadRow =
   | not_on_sheet(test: Text)
   | repeated(test: Text)
+  | third_row(test: Text)
   | other_samples(test: Text)
   | unknown_result(test: Text)
 
@@ -21,8 +22,9 @@ pub BadRow is Shown {
     match self {
       :not_on_sheet(test) => "the test \"{test}\" isn't on the sheet {options_hint}"
       :repeated(test) => "{test} is listed twice"
+      :third_row(test) => "{test} is listed more than twice"
       :other_samples(test) => "{test} has other samples than on the sheet {options_hint}"
-      :unknown_result(test) => "the result of {test} must be positive, negative or empty"
+      :unknown_result(test) => "the result of {test} must be positive, negative, failed or empty"
     }
   }
 }
@@ -35,10 +37,20 @@ pub fn csv_for(screening: Screening) -> Text {
 
     // A spreadsheet would turn a range into a date.
     samples = test.samples().map(sample => "{sample}").join(" ")
-    out.write_row([test.name(), samples, screening.results[at]?.name else ""])
+    for cell in result_cells(screening, at) { out.write_row([test.name(), samples, cell]) }
   }
 
   out.take_text()
+}
+
+// A test has a row for each failed run, and then one for its result or for the run that's due.
+fn result_cells(screening: Screening, at: Position) -> List<Text> {
+  require at < screening.tests.size
+
+  var cells: List<Text> = List.filled(screening.failures[at], "failed")
+  if screening.results[at] is some(outcome) { cells.push(outcome.name) }
+  if screening.statuses[at] is :due { cells.push("") }
+  cells
 }
 
 // Reads a worklist that's filled in. Its rows and columns may be in any order.
@@ -93,21 +105,28 @@ fn from_rows(rows: [Row], take tests: List<Test>) -> Screening {
     positions[test.name()] = at
   }
 
-  var results: List<Outcome?> = List.filled(tests.size, none), listed = Set<Position>()
+  var results: List<Outcome?> = List.filled(tests.size, none)
+  var failures: List<Failures> = List.filled(tests.size, 0)
+  var listed = Set<Position>()  // the tests that have a row besides their failed ones
   for done, row in rows {
     invariant every earlier in rows[..done] {
       any i in listed { i < tests.size and earlier.records(tests[i], results[i]) }
     }
 
     at = positions.get(row.test) else fail BadRow.not_on_sheet(row.test)
-    if listed.has(at) { fail BadRow.repeated(row.test) }
+    if failures[at] + Int(listed.has(at)) >= max_runs { fail BadRow.third_row(row.test) }
+    if listed.has(at) and not row.has_failed() { fail BadRow.repeated(row.test) }
     if not lists_exactly(row.samples, tests[at].samples()) { fail BadRow.other_samples(row.test) }
+    if row.has_failed() {
+      failures[at] += 1
+      continue
+    }
+
     listed.add(at)
     results[at] = row.outcome()
     prove row.records(tests[at], results[at])
   }
 
-  failures: List<Failures> = List.filled(tests.size, 0)
   Screening.new(tests, results, failures)
 }
 
@@ -121,6 +140,8 @@ fn lists_exactly(cell: Str, samples: [Int]) -> Bool {
   numbers = words.filter_map(word => word.parse_digits(10))
   numbers.size == words.size and numbers.sorted() == samples.sorted()
 }
+
+fn Row.has_failed(self) -> Bool { @result.equals_no_case_ascii("failed") }
 
 fn Row.outcome(self) -> Outcome? {
   claim if succeeds { @says(result) }

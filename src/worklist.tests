@@ -24,21 +24,41 @@ test "a file is read as a spreadsheet or a person may save it" {
 
 test "a test that isn't on the sheet is refused" {
   name = each("P3", "p1", "P1.1", "S0", "S6", "S01", "G1.R1", "")
-  expect with_rows("{name},1 2 3,{each("", "negative")}") fails BadRow.not_on_sheet(_)
+  expect with_rows("{name},1 2 3,{each("", "negative", "failed")}") fails BadRow.not_on_sheet(_)
 }
 
-test "a test that's listed twice is refused, whatever its results" {
+test "a test that's listed twice is refused, if neither row says failed" {
   (first, second) = (each("", "positive"), each("", "positive", "negative"))
   expect with_rows("P1,1 2 3,{first}\nP2,4 5,\nP1,3 2 1,{second}") fails BadRow.repeated("P1")
 }
 
 test "samples that aren't exactly the test's are refused" {
   samples = each("", "1 2", "1 2 3 4", "1 2 4", "1 2 2", "1 2 3 3", "1-3", "1 2 3 x", "123", "4 5")
-  expect with_rows("P1,{samples},{each("", "negative")}") fails BadRow.other_samples("P1")
+  result = each("", "negative", "failed")
+  expect with_rows("P1,{samples},{result}") fails BadRow.other_samples("P1")
   expect with_rows("S1,{samples},") fails BadRow.other_samples("S1")
 }
 
 test "any other word as a result is refused" {
-  word = each("pos", "+", "0", "none", "positive?", "not positive")
+  word = each("pos", "+", "0", "none", "positive?", "not positive", "fail", "failed twice")
   expect with_rows("P2,4 5,{word}") fails BadRow.unknown_result("P2")
+}
+
+test "a failed row is kept, with its repeat straight after it" {
+  (failed, repeat) = (each("failed", " FAILED ", "fAiled"), each("", "negative", "failed"))
+  (first, second) = ("P1,1 2 3,{failed}\n", "P1,3 2 1,{repeat}\n")
+  expect csv_for(with_rows(each("{first}P2,4 5,\n{second}", "{second}P2,4 5,\n{first}")))
+    == "test,samples,result\nP1,1 2 3,failed\nP1,1 2 3,{repeat}\nP2,4 5,\n"
+}
+
+test "a third row is refused, whatever the three say" {
+  (other, third) = (each("", "positive", "failed"), each("", "positive", "failed"))
+  two = each("P2,4 5,failed\nP2,4 5,{other}", "P2,4 5,{other}\nP2,4 5,failed")
+  expect with_rows("{two}\nP2,4 5,{third}") fails BadRow.third_row("P2")
+}
+
+test "both of a test's rows are checked" {
+  expect with_rows("P2,4 5,failed\nP2,4,negative") fails BadRow.other_samples("P2")
+  expect with_rows("P2,4 5,negative\nP2,4,failed") fails BadRow.other_samples("P2")
+  expect with_rows("P2,4 5,failed\nP2,4 5,faint") fails BadRow.unknown_result("P2")
 }
