@@ -545,3 +545,124 @@ test "the next worklist keeps the failed runs, and adds their repeats" with scen
       """
   })
 }
+
+test "a failed run is counted, and its test is due again" with scenarios {
+  results = """
+    test,samples,result
+    P1,1 2 3 4 5 6 7 8 9,negative
+    P2,10 11 12 13 14 15 16 17 18,failed
+    P3,19 20 21 22 23 24 25 26,negative
+    """
+  with_results(results, () => {
+    expect output_of("{spare_26} --results results.csv") == """
+      Layout: nested pools of 9 > 3
+      Tests: 2 done, 1 due, 1 failed
+      Carriers: none
+      Clear: 1-9, 19-26
+      Waiting: 10-18
+      Unexplained: none
+      Due P2: 10-18
+      """
+  })
+}
+
+test "a test that fails twice is listed as stuck, after the due ones" with scenarios {
+  results = """
+    test,samples,result
+    P1,1 2 3 4 5 6 7 8 9,negative
+    P2,10 11 12 13 14 15 16 17 18,failed
+    P2,10 11 12 13 14 15 16 17 18,failed
+    P3,19 20 21 22 23 24 25 26,failed
+    P3,19 20 21 22 23 24 25 26,
+    """
+  with_results(results, () => {
+    expect output_of("{spare_26} --results results.csv") == """
+      Layout: nested pools of 9 > 3
+      Tests: 1 done, 1 due, 3 failed
+      Carriers: none
+      Clear: 1-9
+      Waiting: 10-26
+      Unexplained: none
+      Due P3: 19-26
+      Stuck P2: 10-18
+      """
+  })
+}
+
+test "a repeat's result counts as any other does" with scenarios {
+  results = """
+    test,samples,result
+    P1,1 2 3 4 5 6 7 8 9,negative
+    P2,10 11 12 13 14 15 16 17 18,failed
+    P2,10 11 12 13 14 15 16 17 18,positive
+    P3,19 20 21 22 23 24 25 26,failed
+    P3,19 20 21 22 23 24 25 26,negative
+    P2.1,10 11 12,negative
+    P2.2,13 14 15,positive
+    P2.3,16 17 18,negative
+    S13,13,negative
+    S14,14,failed
+    S14,14,positive
+    S15,15,negative
+    """
+  with_results(results, () => {
+    expect output_of("{spare_26} --results results.csv") == """
+      Layout: nested pools of 9 > 3
+      Tests: 9 done, 0 due, 3 failed
+      Carriers: 14
+      Clear: 1-13, 15-26
+      Waiting: none
+      Unexplained: none
+      """
+  })
+}
+
+test "a grid waits for a failed column, and a sample for its stuck test" with scenarios {
+  options = "--samples 92 --frequency 8% --rates sparse.csv --material 300 --portion 40"
+    + " --max-miss-rate 5%"
+  results = """
+    test,samples,result
+    G1.R1,1 2 3 4 5 6 7,negative
+    G1.R2,8 9 10 11 12 13 14,positive
+    G1.R3,15 16 17 18 19 20 21,negative
+    G1.R4,22 23 24 25 26 27 28,negative
+    G1.R5,29 30 31 32 33 34 35,negative
+    G1.R6,36 37 38 39 40 41 42,negative
+    G1.R7,43 44 45 46 47 48 49,negative
+    G1.C1,1 8 15 22 29 36 43,positive
+    G1.C2,2 9 16 23 30 37 44,negative
+    G1.C3,3 10 17 24 31 38 45,failed
+    G1.C4,4 11 18 25 32 39 46,negative
+    G1.C5,5 12 19 26 33 40 47,negative
+    G1.C6,6 13 20 27 34 41 48,negative
+    G1.C7,7 14 21 28 35 42 49,negative
+    G2.R1,50 51 52 53 54 55 56,positive
+    G2.R2,57 58 59 60 61 62 63,negative
+    G2.R3,64 65 66 67 68 69 70,negative
+    G2.R4,71 72 73 74 75 76 77,negative
+    G2.R5,78 79 80 81 82 83 84,negative
+    G2.R6,85 86 87 88 89 90 91,negative
+    G2.R7,92,negative
+    G2.C1,50 57 64 71 78 85 92,negative
+    G2.C2,51 58 65 72 79 86,positive
+    G2.C3,52 59 66 73 80 87,negative
+    G2.C4,53 60 67 74 81 88,negative
+    G2.C5,54 61 68 75 82 89,negative
+    G2.C6,55 62 69 76 83 90,negative
+    G2.C7,56 63 70 77 84 91,negative
+    S51,51,failed
+    S51,51,failed
+    """
+  with_results(results, () => {
+    expect output_of("{options} --results results.csv") == """
+      Layout: grids of 7 x 7
+      Tests: 27 done, 1 due, 3 failed
+      Carriers: none
+      Clear: 50, 52-92
+      Waiting: 1-49, 51
+      Unexplained: none
+      Due G1.C3: 3, 10, 17, 24, 31, 38, 45
+      Stuck S51: 51
+      """
+  })
+}

@@ -2,23 +2,33 @@
 import ./comparison
 import ./layout { Layout }
 import ./pipetting { runs_in }
-import ./screening { Screening }
+import ./screening { Screening, Status }
 
 pub fn report(layout: Layout, screening: Screening) -> Text {
-  due = screening.tests_that_are(:due)
   var text: Text = """
     Layout: {comparison.layout_name(layout)}
-    Tests: {screening.results.count(outcome => outcome is not none)} done, {due.size} due
+    Tests: {counts_of(screening)}
     Carriers: {listed(runs_in(screening.samples_called(:carrier)))}
     Clear: {listed(runs_in(screening.samples_called(:clear)))}
     Waiting: {listed(runs_in(screening.samples_called(:waiting)))}
     Unexplained: {listed(screening.unexplained())}
 
     """
-  for test in due {
-    text.add("Due {test.name()}: {listed(runs_in(test.samples()))}\n")
+  for (status, label) in [(Status.due, "Due"), (:stuck, "Stuck")] {
+    for test in screening.tests_that_are(status) {
+      text.add("{label} {test.name()}: {listed(runs_in(test.samples()))}\n")
+    }
   }
 
+  text
+}
+
+fn counts_of(screening: Screening) -> Text {
+  done = screening.statuses.count(status => status is :done)
+  due = screening.statuses.count(status => status is :due)
+  failed: Int = screening.failures.sum()
+  var text = "{done} done, {due} due"
+  if failed > 0 { text.add(", {failed} failed") }
   text
 }
 
