@@ -61,13 +61,13 @@ fn read_assay(file: cli.File) -> Assay {
   assay.parse(text) catch e { fail Failure { exit_code: 2, message: "{file.text()}: {e}" } }
 }
 
-fn read_screening(results: cli.File?, take tests: List<Test>) -> Screening {
+fn read_screening(results: cli.File?, take tests: List<Test>, portions: Int) -> Screening {
   proved require are_in_order(tests)
   claim if succeeds { identical(result.tests, old tests) }
 
-  file = results else return Screening.start(tests)
+  file = results else return Screening.start(tests, portions)
   text = read_text(file)
-  worklist.parse(text, tests) catch e {
+  worklist.parse(text, tests, portions) catch e {
     fail Failure { exit_code: 2, message: "{file.text()}: {e}" }
   }
 }
@@ -172,7 +172,7 @@ fn run(options: Options) {
   if not options.worklist and options.results is none {
     print(report_for(options, request, made))
   } else if made.chosen is some(chosen) {
-    so_far = read_screening(options.results, schedule.tests_in(made.steps))
+    so_far = read_screening(options.results, schedule.tests_in(made.steps), request.portions)
     if options.worklist {
       print(worklist.csv_for(so_far))
     } else {

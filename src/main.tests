@@ -666,3 +666,25 @@ test "a grid waits for a failed column, and a sample for its stuck test" with sc
       """
   })
 }
+
+test "a failed test is stuck if the material doesn't allow a repeat" with scenarios {
+  with_results("test,samples,result\nP2,10 11 12 13 14 15 16 17 18,failed", () => {
+    expect output_of("{nested_26} --results results.csv") == """
+      Layout: nested pools of 9 > 3
+      Tests: 0 done, 2 due, 1 failed
+      Carriers: none
+      Clear: none
+      Waiting: 1-26
+      Unexplained: none
+      Due P1: 1-9
+      Due P3: 19-26
+      Stuck P2: 10-18
+      """
+    expect output_of("{nested_26} --results results.csv --worklist") == """
+      test,samples,result
+      P1,1 2 3 4 5 6 7 8 9,
+      P2,10 11 12 13 14 15 16 17 18,failed
+      P3,19 20 21 22 23 24 25 26,
+      """
+  })
+}

@@ -11,7 +11,7 @@ fn bench_for(layout: Layout, samples: Count) -> Bench {
 }
 
 fn read_back(text: Str, layout: Layout, samples: Count) -> Screening {
-  worklist.parse(text, schedule.tests_in(sheet.steps_for(layout, samples)))
+  worklist.parse(text, schedule.tests_in(sheet.steps_for(layout, samples)), layout.portions())
 }
 
 fn expect_agreement(bench: Bench, layout: Layout, samples: Count) {

@@ -1,6 +1,7 @@
 // Follows the sheet as far as the results go.
 part proofs/screening
 
+import ./rationing
 import ./schedule { Grid, Position, Test }
 import ./screening_rules {
   any_positive, are_called_for, are_in_order, earns, follow_sheet, is_in_positive, is_own, is_read,
@@ -20,7 +21,8 @@ pub const max_runs = 2
 // How many of a test's runs gave no reading.
 pub type Failures = Int where 0 <= it <= max_runs
 
-// A stuck test is called for and has no result, but is left to be dealt with by hand.
+// A stuck test is called for and has no result, but is left to be dealt with by hand. Either it
+// has failed twice, or there's too little material for it.
 pub type Status = not_called_for | done | due | stuck
 
 // The lists have an item for each test, at the same position.
@@ -29,6 +31,7 @@ pub type Screening {
   pub readonly results: List<Outcome?>,  // none if the test isn't done
   pub readonly failures: List<Failures>,
   pub readonly statuses: List<Status>,
+  pub readonly portions: Int,  // how many runs each sample had material for at the start
 } where results.size == tests.size, failures.size == tests.size, statuses.size == tests.size
   claim are_in_order(@tests) and follow_sheet(@tests, @results)
 
@@ -57,14 +60,14 @@ pub NotCalledFor is Shown {
   }
 }
 
-pub fn Screening.start(take tests: List<Test>) -> Screening {
+pub fn Screening.start(take tests: List<Test>, portions: Int) -> Screening {
   proved require are_in_order(tests)
   claim identical(result.tests, old tests) and result.results.all(outcome => outcome is none)
 
   results: List<Outcome?> = List.filled(tests.size, none)
   failures: List<Failures> = List.filled(tests.size, 0)
-  statuses = statuses_of(tests, results, failures)
-  Screening { tests, results, failures, statuses }
+  statuses = statuses_of(tests, results, failures, portions)
+  Screening { tests, results, failures, statuses, portions }
 }
 
 // Of the runs that aren't called for, this fails with the first on the sheet, since the later ones
@@ -73,6 +76,7 @@ pub fn Screening.new(
   take tests: List<Test>,
   take results: List<Outcome?>,
   take failures: List<Failures>,
+  portions: Int,
 ) -> Screening {
   require results.size == tests.size, failures.size == tests.size
   proved require are_in_order(tests)
@@ -92,18 +96,30 @@ pub fn Screening.new(
     fail NotCalledFor.has_result(test.name())
   }
 
-  statuses = statuses_of(tests, results, failures)
-  Screening { tests, results, failures, statuses }
+  statuses = statuses_of(tests, results, failures, portions)
+  Screening { tests, results, failures, statuses, portions }
 }
 
-fn statuses_of(tests: [Test], results: [Outcome?], failures: [Failures]) -> List<Status> {
+fn statuses_of(
+  tests: [Test],
+  results: [Outcome?],
+  failures: [Failures],
+  portions: Int,
+) -> List<Status> {
   proved require are_in_order(tests), follow_sheet(tests, results), failures.size == tests.size
 
-  List.filled_by(tests.size, at => {
+  var statuses = List.filled_by(tests.size, at => {
     if results[at] is not none { return Status.done }
     if need_of(at, tests, results) is not :called_for { return :not_called_for }
     if failures[at] < max_runs { :due } else { :stuck }
   })
+
+  // The layout was chosen to fit the material, so only a failed run can leave a sample short.
+  if failures.any(count => count > 0) {
+    rationing.hold_back(edit statuses, tests, failures, portions)
+  }
+
+  statuses
 }
 
 // In the sheet's order.

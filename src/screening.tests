@@ -2,6 +2,9 @@ import ./assay { Count }
 import ./layout { Layout }
 import ./sheet
 
+// Enough portions to repeat every test of three rounds.
+const plenty = 6
+
 // `positive` and `negative` name the tests that are done, with a space between. `failed` names a
 // test once for each run that failed.
 fn screening_of(
@@ -10,11 +13,12 @@ fn screening_of(
   positive: Str,
   negative: Str,
   failed: Str = "",
+  portions: Int = plenty,
 ) -> Screening {
   tests = schedule.tests_in(sheet.steps_for(layout, samples))
   results = tests.map(test => result_among(test.name(), positive, negative))
   failures = tests.map(test => Failures(failed.words().list().count(name => name == test.name())))
-  Screening.new(tests, results, failures)
+  Screening.new(tests, results, failures, portions)
 }
 
 fn result_among(name: Str, positive: Str, negative: Str) -> Outcome? {
@@ -28,13 +32,13 @@ fn Screening.names(self, status: Status) -> Text {
 
 fn Screening.due_names(self) -> Text { @names(:due) }
 
-fn nested(positive: Str, negative: Str, failed: Str = "") -> Screening {
-  screening_of(:pools([5, 2]), 7, positive, negative, failed)
+fn nested(positive: Str, negative: Str, failed: Str = "", portions: Int = plenty) -> Screening {
+  screening_of(:pools([5, 2]), 7, positive, negative, failed, portions)
 }
 
 // G1 has the rows 1-3 and 4-6, G2 has 7-9 and 10-12, and P1 has 13-14.
-fn grids(positive: Str, negative: Str, failed: Str = "") -> Screening {
-  screening_of(:grid(2, 3), 14, positive, negative, failed)
+fn grids(positive: Str, negative: Str, failed: Str = "", portions: Int = plenty) -> Screening {
+  screening_of(:grid(2, 3), 14, positive, negative, failed, portions)
 }
 
 test "a positive pool is followed up before its round is finished" {
@@ -118,4 +122,33 @@ test "a failed run has to be called for, and calls for nothing" {
   expect nested("", "P1", failed: "P1.1") fails NotCalledFor.has_failed("P1.1")
   expect nested("S1", "", failed: "P1 P1.1") fails NotCalledFor.has_failed("P1.1")
   expect nested("", "P1.1", failed: "P1") fails NotCalledFor.has_result("P1.1")
+}
+
+test "a repeat doesn't take a portion that a later round may need" {
+  expect nested("", "", failed: "P1", portions: 3).due_and_stuck() == ("P2", "P1")
+  expect nested("", "", failed: "P1", portions: 4).due_and_stuck() == ("P1 P2", "")
+}
+
+test "leftovers that skip a round have a portion to spare" {
+  expect nested("", "", failed: "P1 P2", portions: 3).due_and_stuck() == ("P2", "P1")
+  expect nested("P1 P1.1", "P2 P1.2", failed: "S5 S1", portions: 3).due_and_stuck()
+    == ("S5 S2", "S1")
+}
+
+test "an earlier repeat has used up its samples' spare portion" {
+  expect nested("P1", "P2", failed: "P1 P1.1", portions: 4).due_and_stuck() == ("P1.2 S5", "P1.1")
+  expect nested("P1", "P2", failed: "P1 P1.1", portions: 5).due_and_stuck() == ("P1.1 P1.2 S5", "")
+}
+
+test "a row and a column can't both have a sample's one spare portion" {
+  expect grids("", "", failed: "G1.R1 G1.C2", portions: 3).names(:stuck) == "G1.R1 G1.C2"
+  expect grids("", "", failed: "G1.R1 G1.C2", portions: 4).names(:stuck) == "G1.C2"
+  expect grids("", "", failed: "G1.R1 G1.C2", portions: 5).names(:stuck) == ""
+  expect grids("", "G1.C2", failed: "G1.R1 G1.C2", portions: 4).names(:stuck) == "G1.R1"
+  expect grids("", "", failed: "G1.R1 G1.R2 G2.C2", portions: 4).names(:stuck) == ""
+}
+
+test "a repeat that had no portion to spare still counts, and leaves the later tests short" {
+  expect nested("", "P1", failed: "P1", portions: 3).calls() == "-----??"
+  expect nested("P1", "", failed: "P1", portions: 3).due_and_stuck() == ("P2 S5", "P1.1 P1.2")
 }

@@ -54,12 +54,12 @@ fn result_cells(screening: Screening, at: Position) -> List<Text> {
 }
 
 // Reads a worklist that's filled in. Its rows and columns may be in any order.
-pub fn parse(text: Str, take tests: List<Test>) -> Screening {
+pub fn parse(text: Str, take tests: List<Test>, portions: Int) -> Screening {
   proved require are_in_order(tests)
   claim if succeeds { identical(result.tests, old tests) }
 
   rows = csv.decode<Row>(text, ',', csv.RecordOptions { trim_cells: true })
-  from_rows(rows.filter(row => row != Row { test: "", samples: "", result: "" }), tests)
+  from_rows(rows.filter(row => row != Row { test: "", samples: "", result: "" }), tests, portions)
 }
 
 spec fn Row.records(self, test: Test, outcome: Outcome?) -> Bool {
@@ -80,7 +80,7 @@ spec fn lists(cell: Str, sample: Int) -> Bool {
   any word in cell.word_list() { value_of_digits(word, 10) == sample }
 }
 
-fn from_rows(rows: [Row], take tests: List<Test>) -> Screening {
+fn from_rows(rows: [Row], take tests: List<Test>, portions: Int) -> Screening {
   proved require are_in_order(tests)
   claim if succeeds { identical(result.tests, old tests) }
 
@@ -127,7 +127,7 @@ fn from_rows(rows: [Row], take tests: List<Test>) -> Screening {
     prove row.records(tests[at], results[at])
   }
 
-  Screening.new(tests, results, failures)
+  Screening.new(tests, results, failures, portions)
 }
 
 // Whether the cell has each of these samples once, in any order, and nothing else.

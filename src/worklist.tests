@@ -1,7 +1,7 @@
 import ./sheet
 
 fn results_in(text: Str) -> Screening {
-  parse(text, schedule.tests_in(sheet.steps_for(:pools([3]), 5)))
+  parse(text, schedule.tests_in(sheet.steps_for(:pools([3]), 5)), portions: 4)
 }
 
 fn with_rows(rows: Str) -> Screening { results_in("test,samples,result\n{rows}") }
