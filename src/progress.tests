@@ -2,29 +2,84 @@
 import random
 import ./assay { Count }
 import ./schedule
+import ./screening { NotCalledFor }
 import ./sheet
 import ./technician { Bench }
 import ./worklist
 
-fn bench_for(layout: Layout, samples: Count) -> Bench {
-  technician.bench_for(pipetting.sheet_text(sheet.steps_for(layout, samples)))
+fn bench_for(layout: Layout, samples: Count, spare: Int) -> Bench {
+  printed = pipetting.sheet_text(sheet.steps_for(layout, samples))
+  technician.bench_for(printed, layout.portions() + spare)
 }
 
-fn read_back(text: Str, layout: Layout, samples: Count) -> Screening {
-  worklist.parse(text, schedule.tests_in(sheet.steps_for(layout, samples)), layout.portions())
+fn read_back(text: Str, layout: Layout, samples: Count, portions: Int) -> Screening {
+  worklist.parse(text, schedule.tests_in(sheet.steps_for(layout, samples)), portions)
 }
 
 fn expect_agreement(bench: Bench, layout: Layout, samples: Count) {
-  so_far = read_back(bench.worklist(), layout, samples)
-  expect worklist.csv_for(so_far) == bench.worklist()
+  rows = bench.worklist()
+  so_far = read_back(rows, layout, samples, bench.portions)
+  expect worklist.csv_for(so_far) == rows
   printed = report(layout, so_far)
   expect printed == bench.report(comparison.layout_name(layout))
-  expect printed.contains(", 0 due\n") == printed.contains("Waiting: none\n")
+  is_finished = printed.contains(", 0 due") and not printed.contains("\nStuck ")
+  expect is_finished == printed.contains("Waiting: none\n")
+
+  // The filled rows alone, in reverse, lead to that worklist and have the same report.
+  filled = rows.lines()[1..].filter(row => not row.ends_with(",")).reversed().join("\n")
+  from_filled = read_back("test,samples,result\n{filled}", layout, samples, bench.portions)
+  expect worklist.csv_for(from_filled) == rows and report(layout, from_filled) == printed
 
   // Whatever the rules say, a sample that has never been in a negative test mustn't be cleared.
   negatives = bench.tubes.filter(tube => bench.results.get(tube.name) == "negative")
   expect so_far.samples_called(:clear)
     .all(sample => negatives.any(tube => tube.samples.has(sample)))
+}
+
+// Each row of the worklist takes a portion of its samples.
+fn expect_enough_material(bench: Bench) {
+  var taken = Map<Text, Int>()
+  for row in bench.worklist().lines()[1..] {
+    for sample in row.split(',').list()[1].words() { taken.increment(sample) }
+  }
+
+  expect taken.all((_, portions) => portions <= bench.portions)
+}
+
+fn try_every_state(layout: Layout, samples: Count, spare: Int, max_failed: Int) {
+  var benches: List<Bench> = [bench_for(layout, samples, spare)], seen = Set<Text>()
+  while benches.pop() is some(bench) {
+    so_far = bench.worklist()
+    if seen.has(so_far) { continue }
+    seen.add(so_far)
+    expect_agreement(bench, layout, samples)
+    expect_enough_material(bench)
+    for tube in bench.tubes.filter(tube => not bench.is_called_for(tube)) {
+      for outcome in ["positive", "negative"] {
+        expect read_back(
+          so_far + tube.row(outcome),
+          layout,
+          samples,
+          bench.portions,
+        ) fails NotCalledFor.has_result(_)
+      }
+
+      expect read_back(
+        so_far + tube.row("failed"),
+        layout,
+        samples,
+        bench.portions,
+      ) fails NotCalledFor.has_failed(_)
+    }
+
+    for tube in bench.due() {
+      for outcome in ["positive", "negative", "failed"] {
+        var next = bench
+        next.run(tube, outcome)
+        if next.failed_runs() <= max_failed { benches.push(next) }
+      }
+    }
+  }
 }
 
 test "every state that a small screening can reach agrees with the sheet" {
@@ -38,28 +93,13 @@ test "every state that a small screening can reach agrees with the sheet" {
     (:grid(2, 2), 6),
     (:grid(2, 3), 5),
   )
-  var benches: List<Bench> = [bench_for(layout, samples)], seen = Set<Text>()
-  while benches.pop() is some(bench) {
-    so_far = bench.worklist()
-    if seen.has(so_far) { continue }
-    seen.add(so_far)
-    expect_agreement(bench, layout, samples)
-    for outcome in ["positive", "negative"] {
-      for tube in bench.tubes.filter(tube => not bench.is_called_for(tube)) {
-        expect read_back(
-          so_far + tube.row(outcome),
-          layout,
-          samples,
-        ) fails screening.NotCalledFor.has_result(_)
-      }
+  try_every_state(layout, samples, spare: 0, max_failed: 0)
+}
 
-      for tube in bench.due() {
-        var next = bench
-        next.results[tube.name] = outcome
-        benches.push(next)
-      }
-    }
-  }
+test "so does every state of a smaller one with up to two failed runs" {
+  set_time_limit(120s)
+  (layout, samples) = each((Layout.pools([]), Count(2)), (:pools([3, 2]), 4), (:grid(2, 2), 3))
+  try_every_state(layout, samples, spare: each(0, 1, 2), max_failed: 2)
 }
 
 type Samples = Int where 1 <= it <= 50
@@ -76,7 +116,7 @@ test "doing the due tests in any order agrees with the sheet, and never changes 
   set_time_limit(120s)
   var rng = random.new(seed)
   for layout in [Layout.pools([a + b, a]), :pools([2 * a * b, a * b, a]), :grid(a, b)] {
-    var bench = bench_for(layout, samples)
+    var bench = bench_for(layout, samples, spare: 0)
     loop {
       expect_agreement(bench, layout, samples)
       (before, due) = (bench.calls(), bench.due())
@@ -88,3 +128,35 @@ test "doing the due tests in any order agrees with the sheet, and never changes 
     }
   }
 }
+
+type FewSamples = Int where 1 <= it <= 20
+type TinySide = Int where 2 <= it <= 4
+type Spare = Int where 0 <= it <= 4
+
+test "a screening whose runs often fail agrees with the sheet, and never runs out of a sample" (
+  samples: FewSamples,
+  a: TinySide,
+  b: TinySide,
+  spare: Spare,
+  seed: Int,
+) {
+  set_time_limit(120s)
+  var rng = random.new(seed)
+  for layout in [Layout.pools([a + b, a]), :pools([2 * a * b, a * b, a]), :grid(a, b)] {
+    var bench = bench_for(layout, samples, spare)
+    while rng.choice(bench.due()) is some(tube) {
+      bench.run(tube, any_outcome(edit rng))
+      expect_agreement(bench, layout, samples)
+      expect_enough_material(bench)
+    }
+
+    // The technician then goes on with the tests that are stuck for lack of material.
+    while rng.choice(bench.wanted()) is some(tube) {
+      expect spare < layout.portions()
+      bench.run(tube, any_outcome(edit rng))
+      expect_agreement(bench, layout, samples)
+    }
+  }
+}
+
+fn any_outcome(edit rng: random.Rng) -> Text { ["positive", "negative", "failed"][rng.below(3)] }

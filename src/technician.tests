@@ -3,9 +3,15 @@ import ./helpers { steps_in }
 import ./sheet { Trigger }
 
 pub data Tube { name: Text, samples: List<Int>, is_pool: Bool, trigger: Trigger }
-pub data Bench { tubes: List<Tube>, results: Map<Text, Text> }
 
-pub fn bench_for(printed_sheet: Str) -> Bench {
+pub data Bench {
+  tubes: List<Tube>,
+  portions: Int,
+  results: Map<Text, Text> = Map(),
+  failed: Map<Text, Int> = Map(),
+}
+
+pub fn bench_for(printed_sheet: Str, portions: Int) -> Bench {
   var tubes = List<Tube>()
   for step in steps_in(printed_sheet) {
     trigger = step.trigger
@@ -17,8 +23,16 @@ pub fn bench_for(printed_sheet: Str) -> Bench {
     }
   }
 
-  Bench { tubes, results: Map() }
+  Bench { tubes, portions }
 }
+
+pub fn Bench.run(edit self, tube: Tube, outcome: Str) {
+  if outcome == "failed" { @failed.increment(tube.name) } else { @results[tube.name] = outcome }
+}
+
+fn Bench.failures_of(self, tube: Tube) -> Int { @failed.get(tube.name) else 0 }
+
+pub fn Bench.failed_runs(self) -> Int { @failed.values().sum() }
 
 fn Bench.result_of(self, name: Str) -> Text { @results.get(name) else "" }
 
@@ -46,8 +60,35 @@ fn Bench.points_to(self, grid: Str, sample: Int) -> Bool {
   if rows.is_empty() or columns.is_empty() { in_row or in_column } else { in_row and in_column }
 }
 
-pub fn Bench.due(self) -> List<Tube> {
+fn Bench.unfinished(self) -> List<Tube> {
   @tubes.filter(tube => not @results.has(tube.name) and @is_called_for(tube))
+}
+
+// The tests that would be due if material were no object.
+pub fn Bench.wanted(self) -> List<Tube> { @unfinished().filter(tube => @failures_of(tube) < 2) }
+
+pub fn Bench.due(self) -> List<Tube> {
+  var due = List<Tube>(), planned = self
+  for tube in @wanted() {
+    is_repeat = @failed.has(tube.name)
+    if tube.samples.all(sample => planned.spare(sample) >= Int(is_repeat)) {
+      due.push(tube)
+      planned.run(tube, "positive")
+    }
+  }
+
+  due
+}
+
+fn Bench.spare(self, sample: Int) -> Int {
+  var left = @portions
+  for tube in @tubes {
+    if not tube.samples.has(sample) { continue }
+    runs = @failures_of(tube) + Int(@results.has(tube.name))
+    left -= if runs == 0 { 1 } else { runs }
+  }
+
+  left
 }
 
 fn Bench.is_ruled_out(self, own: Tube) -> Bool {
@@ -77,24 +118,34 @@ pub fn Tube.row(self, outcome: Str) -> Text {
 }
 
 pub fn Bench.worklist(self) -> Text {
-  called_for = @tubes.filter(tube => @is_called_for(tube))
-  "test,samples,result\n" + called_for.map(tube => tube.row(@result_of(tube.name))).join("")
+  due = @due()
+  var text = "test,samples,result\n"
+  for tube in @tubes {
+    text += tube.row("failed").repeat(@failures_of(tube))
+    if @results.has(tube.name) or due.has(tube) { text += tube.row(@result_of(tube.name)) }
+  }
+
+  text
 }
 
 pub fn Bench.report(self, layout_name: Str) -> Text {
   (calls, due) = (@calls(), @due())
+  stuck = @unfinished().filter(tube => not due.has(tube))
+  failed: Text = if @failed.is_empty() { "" } else { ", {@failed_runs()} failed" }
   unexplained = @tubes
     .filter(tube => tube.is_pool and @result_of(tube.name) == "positive")
     .filter(pool => pool.samples.all(sample => calls.clear.has(sample)))
-  lines: List<Text> = [
+  var lines: List<Text> = [
     "Layout: {layout_name}",
-    "Tests: {@results.size} done, {due.size} due",
+    "Tests: {@results.size} done, {due.size} due{failed}",
     "Carriers: {ranges(calls.carriers)}",
     "Clear: {ranges(calls.clear)}",
     "Waiting: {ranges(calls.waiting)}",
     "Unexplained: {joined(unexplained.map(pool => pool.name))}",
   ]
-  (lines + due.map(tube => "Due {tube.name}: {ranges(tube.samples)}")).join("\n") + "\n"
+  lines += due.map(tube => "Due {tube.name}: {ranges(tube.samples)}")
+  lines += stuck.map(tube => "Stuck {tube.name}: {ranges(tube.samples)}")
+  lines.join("\n") + "\n"
 }
 
 fn ranges(samples: [Int]) -> Text {

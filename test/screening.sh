@@ -4,14 +4,16 @@
 set -e
 
 # Takes the layout that should be chosen, the number of samples, the frequency, the portions of each
-# sample and the largest pool. Every 37th sample is a carrier.
+# sample and the largest pool. Every 37th sample is a carrier. If a sixth argument is `failing`,
+# every test fails at its first run.
 screen() {
   printf 'pool_size,false_negative,false_positive\n1,0.5%%,0.2%%\n%s,1%%,0.3%%\n' "$5" > rates.csv
   options="--samples $2 --frequency $3 --material $4 --rates rates.csv --max-miss-rate 10%"
   "$PROGRAM" $options --worklist > worklist.csv
   for round in $(seq "$4"); do
-    awk -F, '
-      $3 != "" { print; next }
+    awk -F, -v mode="$6" '
+      $3 != "" { print; previous = $1; next }
+      mode == "failing" && $1 != previous { print $0 "failed"; next }
       {
         result = "negative"
         for (i = split($2, samples, " "); i > 0; i--) if (samples[i] % 37 == 0) result = "positive"
@@ -23,7 +25,12 @@ screen() {
   cmp results.csv worklist.csv
   {
     echo "Layout: $1"
-    echo "Tests: $(($(wc -l < results.csv) - 1)) done, 0 due"
+    rows=$(($(wc -l < results.csv) - 1))
+    if [ "$6" = failing ]; then
+      echo "Tests: $((rows / 2)) done, 0 due, $((rows / 2)) failed"
+    else
+      echo "Tests: $rows done, 0 due"
+    fi
     awk -v last="$2" 'BEGIN {
       printf "Carriers: 37"
       for (sample = 74; sample <= last; sample += 37) printf ", %d", sample
@@ -39,3 +46,4 @@ screen() {
 screen 'individual tests' 100003 1% 1 32
 screen 'nested pools of 27 > 9 > 3' 100003 1% 4 32
 screen 'grids of 7 x 7' 100003 8% 3 7
+screen 'grids of 7 x 7' 100003 8% 6 7 failing
