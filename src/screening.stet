@@ -4,8 +4,8 @@ part proofs/screening
 import ./rationing
 import ./schedule { Grid, Position, Test }
 import ./screening_rules {
-  any_positive, are_called_for, are_in_order, earns, follow_sheet, is_in_positive, is_own, is_read,
-  is_ruled_out, meets_when, points_to, pools_are_awaited, reads,
+  any_positive, are_called_for, are_in_order, earns, follow_runs, follow_sheet, is_in_positive,
+  is_own, is_read, is_ruled_out, meets_when, points_to, pools_are_awaited, reads,
 }
 
 pub type Outcome = positive | negative
@@ -34,14 +34,14 @@ pub type Screening {
   pub readonly portions: Int,  // how many runs each sample had material for at the start
 } where results.size == tests.size, failures.size == tests.size, statuses.size == tests.size
   claim are_in_order(@tests) and follow_sheet(@tests, @results)
+  claim are_called_for(@failures, @tests, @results)
+  claim follow_runs(@statuses, @tests, @results, @failures)
 
 pub spec fn Screening.gives(self, call: Call, sample: Int) -> Bool {
   any at, test in @tests { is_own(test, sample) and earns(call, at, @tests, @results) }
 }
 
-pub spec fn Screening.has_due_test(self) -> Bool {
-  any at, test in @tests { @results[at] is none and meets_when(test, @tests, @results) }
-}
+pub spec fn Screening.has_open_test(self) -> Bool { @statuses.has(:due) or @statuses.has(:stuck) }
 
 // It has the same tests as the earlier screening, and all of its results.
 pub spec fn Screening.continues(self, earlier: Screening) -> Bool {
@@ -107,12 +107,9 @@ fn statuses_of(
   portions: Int,
 ) -> List<Status> {
   proved require are_in_order(tests), follow_sheet(tests, results), failures.size == tests.size
+  claim follow_runs(result, tests, results, failures)
 
-  var statuses = List.filled_by(tests.size, at => {
-    if results[at] is not none { return Status.done }
-    if need_of(at, tests, results) is not :called_for { return :not_called_for }
-    if failures[at] < max_runs { :due } else { :stuck }
-  })
+  var statuses = List.filled_by(tests.size, at => status_of(at, tests, results, failures[at]))
 
   // The layout was chosen to fit the material, so only a failed run can leave a sample short.
   if failures.any(count => count > 0) {
@@ -120,6 +117,17 @@ fn statuses_of(
   }
 
   statuses
+}
+
+// What a test's status would be if material were no object.
+fn status_of(at: Position, tests: [Test], results: [Outcome?], failures: Failures) -> Status {
+  proved require are_in_order(tests), follow_sheet(tests, results), at < tests.size
+  claim (result is :not_called_for) == not meets_when(tests[at], tests, results)
+
+  proof ruled_out_is_not_done(at, tests, results)
+  if results[at] is not none { return :done }
+  if need_of(at, tests, results) is not :called_for { return :not_called_for }
+  if failures < max_runs { :due } else { :stuck }
 }
 
 // In the sheet's order.
@@ -252,24 +260,30 @@ pub proof fn further_results_keep_calls(earlier: Screening, later: Screening, ca
   }
 }
 
-// So the order in which the due tests are done makes no difference to which get done.
+// The two screenings may differ in their failed runs, and in nothing else that was recorded.
+pub proof fn failed_runs_change_no_call(one: Screening, other: Screening, call: Call, sample: Int) {
+  require identical(one.tests, other.tests), one.results == other.results
+  claim one.samples_called(call).has(sample) == other.samples_called(call).has(sample)
+}
+
+// So the order in which the due tests are done makes no difference to which are called for.
 pub proof fn further_results_cancel_no_test(earlier: Screening, later: Screening, test: Test) {
   require later.continues(earlier), meets_when(test, earlier.tests, earlier.results)
   claim meets_when(test, later.tests, later.results)
 }
 
-// This and the next say that nothing is due exactly when no sample is waiting.
+// This and the next say that nothing is due or stuck exactly when no sample is waiting.
 pub proof fn no_sample_is_stranded(screening: Screening, sample: Int) {
   require screening.gives(:waiting, sample)
-  claim screening.has_due_test()
+  claim screening.has_open_test()
 
   prove every at in 0..screening.tests.size {
-    if earns(:waiting, at, screening.tests, screening.results) { screening.has_due_test() }
+    if earns(:waiting, at, screening.tests, screening.results) { screening.has_open_test() }
   }
 }
 
 pub proof fn no_test_is_needless(screening: Screening) {
-  require pools_are_awaited(screening.tests), screening.has_due_test()
+  require pools_are_awaited(screening.tests), screening.has_open_test()
   claim any sample: Int { screening.gives(:waiting, sample) }
 
   prove every at, test in screening.tests {

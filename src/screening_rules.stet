@@ -1,6 +1,6 @@
 // What the claims say about a screening's tests and results. None of this runs.
 import ./schedule { Grid, Position, Test }
-import ./screening { Call, Failures, Outcome }
+import ./screening { Call, Failures, Outcome, Status }
 
 // Whether the test's When reads the result at this position.
 pub spec fn reads(test: Test, pool: Position) -> Bool {
@@ -88,6 +88,27 @@ pub spec fn follow_sheet(tests: [Test], results: [Outcome?]) -> Bool {
 pub spec fn are_called_for(failures: [Failures], tests: [Test], results: [Outcome?]) -> Bool {
   failures.size == tests.size
     and every at, test in tests { failures[at] == 0 or meets_when(test, tests, results) }
+}
+
+// A test is due or stuck exactly when it's called for and has no result. It's never due a third
+// time.
+pub spec fn follow_runs(
+  statuses: [Status],
+  tests: [Test],
+  results: [Outcome?],
+  failures: [Failures],
+) -> Bool {
+  statuses.size == tests.size
+    and results.size == tests.size
+    and failures.size == tests.size
+    and every at, test in tests {
+      match statuses[at] {
+        :not_called_for => not meets_when(test, tests, results)
+        :done => results[at] is not none
+        :due => results[at] is none and meets_when(test, tests, results) and failures[at] < 2
+        :stuck => results[at] is none and meets_when(test, tests, results)
+      }
+    }
 }
 
 // The test depends on a negative pool, or its grid's rule has passed it over.

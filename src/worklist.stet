@@ -46,6 +46,8 @@ pub fn csv_for(screening: Screening) -> Text {
 // A test has a row for each failed run, and then one for its result or for the run that's due.
 fn result_cells(screening: Screening, at: Position) -> List<Text> {
   require at < screening.tests.size
+  claim result.count(cell => cell == "failed") == screening.failures[at]
+  claim result.count(cell => cell == "") == Int(screening.statuses[at] is :due)
 
   var cells: List<Text> = List.filled(screening.failures[at], "failed")
   if screening.results[at] is some(outcome) { cells.push(outcome.name) }
@@ -62,11 +64,15 @@ pub fn parse(text: Str, take tests: List<Test>, portions: Int) -> Screening {
   from_rows(rows.filter(row => row != Row { test: "", samples: "", result: "" }), tests, portions)
 }
 
-spec fn Row.records(self, test: Test, outcome: Outcome?) -> Bool {
-  test.is_named(@test)
-    and @says(outcome)
-    and every sample: Int { lists(@samples, sample) == test.has(sample) }
+spec fn Row.is_for(self, test: Test) -> Bool {
+  test.is_named(@test) and every sample: Int { lists(@samples, sample) == test.has(sample) }
 }
+
+spec fn Row.records(self, test: Test, outcome: Outcome?) -> Bool {
+  @is_for(test) and @says(outcome)
+}
+
+spec fn Row.says_failed(self) -> Bool { @result.equals_no_case_ascii("failed") }
 
 spec fn Row.says(self, outcome: Outcome?) -> Bool {
   match outcome {
@@ -74,6 +80,10 @@ spec fn Row.says(self, outcome: Outcome?) -> Bool {
     some(:positive) => @result.equals_no_case_ascii("positive")
     some(:negative) => @result.equals_no_case_ascii("negative")
   }
+}
+
+spec fn Row.is_kept(self, test: Test, outcome: Outcome?, failures: Int) -> Bool {
+  @is_for(test) and if @says_failed() { failures > 0 } else { @says(outcome) }
 }
 
 spec fn lists(cell: Str, sample: Int) -> Bool {
@@ -91,11 +101,22 @@ fn from_rows(rows: [Row], take tests: List<Test>, portions: Int) -> Screening {
     }
   }
 
-  // No row's result is lost.
+  // So does each failed run.
+  claim if succeeds {
+    every at, test in result.tests {
+      result.failures[at] <= rows.count(row => row.says_failed() and row.is_for(test))
+    }
+  }
+
+  // No row's result is lost, and no failed run.
   claim if succeeds {
     every row in rows {
-      any at, test in result.tests { row.records(test, result.results[at]) }
+      any at, test in result.tests { row.is_kept(test, result.results[at], result.failures[at]) }
     }
+  }
+
+  claim if succeeds {
+    result.failures.sum() == rows.count(row => row.says_failed())
   }
 
   var positions = Map<Text, Position>()
@@ -110,8 +131,16 @@ fn from_rows(rows: [Row], take tests: List<Test>, portions: Int) -> Screening {
   var listed = Set<Position>()  // the tests that have a row besides their failed ones
   for done, row in rows {
     invariant every earlier in rows[..done] {
-      any i in listed { i < tests.size and earlier.records(tests[i], results[i]) }
+      any i, test in tests {
+        earlier.is_kept(test, results[i], failures[i]) and (earlier.says_failed() or listed.has(i))
+      }
     }
+
+    invariant every i, test in tests {
+      failures[i] <= rows[..done].count(earlier => earlier.says_failed() and earlier.is_for(test))
+    }
+
+    invariant failures.sum() == rows[..done].count(earlier => earlier.says_failed())
 
     at = positions.get(row.test) else fail BadRow.not_on_sheet(row.test)
     if failures[at] + Int(listed.has(at)) >= max_runs { fail BadRow.third_row(row.test) }
