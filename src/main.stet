@@ -13,7 +13,7 @@ import ./probability { Probability }
 import ./progress
 import ./schedule { Test }
 import ./screening { Screening }
-import ./screening_rules { are_in_order, is_own, pools_are_awaited }
+import ./screening_rules { are_in_order, fit_material, is_own, pools_are_awaited }
 import ./worklist
 
 // Compares simple, nested and grid pooling, and prints a pipetting sheet for the layout with the
@@ -62,8 +62,10 @@ fn read_assay(file: cli.File) -> Assay {
 }
 
 fn read_screening(results: cli.File?, take tests: List<Test>, portions: Int) -> Screening {
-  proved require are_in_order(tests)
-  claim if succeeds { identical(result.tests, old tests) }
+  proved require are_in_order(tests), fit_material(tests, portions)
+  claim if succeeds {
+    identical(result.tests, old tests) and result.portions == portions
+  }
 
   file = results else return Screening.start(tests, portions)
   text = read_text(file)
@@ -161,6 +163,15 @@ fn run(options: Options) {
     pools_are_awaited(reported.tests) and every sample: Int {
       reported.tests.count(test => is_own(test, sample)) == Int(1 <= sample <= options.samples)
     }
+  }
+
+  // Repeats are limited by the material on the command line.
+  claim before progress.report(_, reported) {
+    reported.portions == material.portions_in(options.material, options.portion)
+  }
+
+  claim before worklist.csv_for(listed) {
+    listed.portions == material.portions_in(options.material, options.portion)
   }
 
   request = request_for(options, read_assay(options.rates))

@@ -3,7 +3,7 @@ part proofs/schedule
 
 import ./screening_rules { are_in_order, is_awaited, is_own, pools_are_awaited, reads }
 import ./sheet { Step }
-import ./sheet_rules { follows_up, names_differ, own_tests, pools_are_followed_up }
+import ./sheet_rules { follows_up, names_differ, own_tests, pools_are_followed_up, portions_taken }
 
 // A test's place in the schedule.
 pub type Position = Size
@@ -59,6 +59,10 @@ pub fn tests_in(steps: [Step]) -> List<Test> {
     result.count(test => is_own(test, sample)) == own_tests(steps, sample)
   }
 
+  claim every sample: Int {
+    result.count(test => test.has(sample)) <= portions_taken(steps, sample)
+  }
+
   in_order = sheet.by_round(steps)
   prove names_differ(in_order)
   prove every at, pool in in_order {
@@ -81,6 +85,10 @@ pub fn tests_in(steps: [Step]) -> List<Test> {
 
     invariant every sample: Int {
       tests.count(test => is_own(test, sample)) == own_tests(in_order[..done], sample)
+    }
+
+    invariant every sample: Int {
+      tests.count(test => test.has(sample)) <= portions_taken(in_order[..done], sample)
     }
 
     // Each pool so far is read by a test, or will be by one of the steps that are left.

@@ -4,8 +4,9 @@ part proofs/screening
 import ./rationing
 import ./schedule { Grid, Position, Test }
 import ./screening_rules {
-  any_positive, are_called_for, are_in_order, earns, follow_runs, follow_sheet, is_in_positive,
-  is_own, is_read, is_ruled_out, meets_when, points_to, pools_are_awaited, reads,
+  any_positive, are_called_for, are_in_order, are_rationed, earns, fit_material, follow_runs,
+  follow_sheet, is_in_positive, is_own, is_read, is_ruled_out, meets_when, points_to,
+  pools_are_awaited, portions_needed, reads,
 }
 
 pub type Outcome = positive | negative
@@ -36,6 +37,8 @@ pub type Screening {
   claim are_in_order(@tests) and follow_sheet(@tests, @results)
   claim are_called_for(@failures, @tests, @results)
   claim follow_runs(@statuses, @tests, @results, @failures)
+  claim are_rationed(@statuses, @tests, @failures, @portions)
+  claim if @statuses.has(:stuck) { @failures.any(count => count > 0) }
 
 pub spec fn Screening.gives(self, call: Call, sample: Int) -> Bool {
   any at, test in @tests { is_own(test, sample) and earns(call, at, @tests, @results) }
@@ -61,8 +64,9 @@ pub NotCalledFor is Shown {
 }
 
 pub fn Screening.start(take tests: List<Test>, portions: Int) -> Screening {
-  proved require are_in_order(tests)
+  proved require are_in_order(tests), fit_material(tests, portions)
   claim identical(result.tests, old tests) and result.results.all(outcome => outcome is none)
+  claim result.failures.all(count => count == 0) and result.portions == portions
 
   results: List<Outcome?> = List.filled(tests.size, none)
   failures: List<Failures> = List.filled(tests.size, 0)
@@ -79,7 +83,7 @@ pub fn Screening.new(
   portions: Int,
 ) -> Screening {
   require results.size == tests.size, failures.size == tests.size
-  proved require are_in_order(tests)
+  proved require are_in_order(tests), fit_material(tests, portions)
   claim succeeds
     == (follow_sheet(old tests, old results)
       and are_called_for(old failures, old tests, old results))
@@ -87,6 +91,7 @@ pub fn Screening.new(
     identical(result.tests, old tests)
       and result.results == old results
       and result.failures == old failures
+      and result.portions == portions
   }
 
   for at, test in tests {
@@ -107,7 +112,10 @@ fn statuses_of(
   portions: Int,
 ) -> List<Status> {
   proved require are_in_order(tests), follow_sheet(tests, results), failures.size == tests.size
+  proved require fit_material(tests, portions)
   claim follow_runs(result, tests, results, failures)
+  claim are_rationed(result, tests, failures, portions)
+  claim if result.has(:stuck) { failures.any(count => count > 0) }
 
   var statuses = List.filled_by(tests.size, at => status_of(at, tests, results, failures[at]))
 

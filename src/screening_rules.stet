@@ -134,3 +134,53 @@ pub spec fn earns(call: Call, at: Int, tests: [Test], results: [Outcome?]) -> Bo
     :waiting => results[at] is none and not is_ruled_out(at, tests, results)
   }
 }
+
+// Each sample has material for one run of every test that it's in.
+pub spec fn fit_material(tests: [Test], portions: Int) -> Bool {
+  every sample: Int { tests.count(test => test.has(sample)) <= portions }
+}
+
+// How often a test has been run or is due to be. One that's neither may still be run once.
+pub spec fn runs_needed(status: Status, failures: Int) -> Int {
+  match status {
+    :done | :due => failures + 1
+    :not_called_for | :stuck => max(failures, 1)
+  }
+}
+
+// How many portions the sample gives in all, if every test is positive and no more of them fail.
+pub spec fn portions_needed(
+  sample: Int,
+  statuses: [Status],
+  tests: [Test],
+  failures: [Failures],
+) -> Int {
+  require statuses.size == tests.size, failures.size == tests.size
+
+  range_list(0, tests.size)
+    .sum(at => if tests[at].has(sample) { runs_needed(statuses[at], failures[at]) } else { 0 })
+}
+
+// A due test leaves each of its samples enough to finish the sheet. A test is only stuck if it has
+// failed twice, or wouldn't leave enough.
+pub spec fn are_rationed(
+  statuses: [Status],
+  tests: [Test],
+  failures: [Failures],
+  portions: Int,
+) -> Bool {
+  statuses.size == tests.size and failures.size == tests.size and every at, test in tests {
+    match statuses[at] {
+      :due => every sample: Int {
+        if test.has(sample) {
+          portions_needed(sample, statuses, tests, failures) <= portions
+        }
+      }
+      :stuck => failures[at] == 2 or any sample: Int {
+        test.has(sample)
+          and portions_needed(sample, statuses, tests, failures) + failures[at] > portions
+      }
+      :not_called_for | :done => true
+    }
+  }
+}

@@ -2,7 +2,7 @@
 import csv
 import ./schedule { Position, Test }
 import ./screening { Failures, Outcome, Screening, max_runs }
-import ./screening_rules { are_in_order }
+import ./screening_rules { are_in_order, fit_material }
 
 data Row { test: Text, samples: Text, result: Text }
 
@@ -57,8 +57,10 @@ fn result_cells(screening: Screening, at: Position) -> List<Text> {
 
 // Reads a worklist that's filled in. Its rows and columns may be in any order.
 pub fn parse(text: Str, take tests: List<Test>, portions: Int) -> Screening {
-  proved require are_in_order(tests)
-  claim if succeeds { identical(result.tests, old tests) }
+  proved require are_in_order(tests), fit_material(tests, portions)
+  claim if succeeds {
+    identical(result.tests, old tests) and result.portions == portions
+  }
 
   rows = csv.decode<Row>(text, ',', csv.RecordOptions { trim_cells: true })
   from_rows(rows.filter(row => row != Row { test: "", samples: "", result: "" }), tests, portions)
@@ -91,8 +93,10 @@ spec fn lists(cell: Str, sample: Int) -> Bool {
 }
 
 fn from_rows(rows: [Row], take tests: List<Test>, portions: Int) -> Screening {
-  proved require are_in_order(tests)
-  claim if succeeds { identical(result.tests, old tests) }
+  proved require are_in_order(tests), fit_material(tests, portions)
+  claim if succeeds {
+    identical(result.tests, old tests) and result.portions == portions
+  }
 
   // Each result comes from a row that has its test's name and samples.
   claim if succeeds {
