@@ -10,7 +10,7 @@
 4. The figures are exactly what I should expect if I follow the sheet. Nothing is rounded until it's printed.
 5. No pool is larger than the largest that I have error rates for.
 6. Every sample is just one of carrier, clear and waiting. Only its own positive test makes it a carrier, and further results never change a carrier or a clear sample.
-7. Doing the due tests, in any order, does just the tests that the sheet asks for, and their repeats, as far as none is stuck. Nothing is due or stuck exactly when no sample is waiting.
+7. Doing the due tests, in any order, does just the tests that the sheet asks for, and their repeats, except for any that are stuck or wait on one that is. Nothing is due or stuck exactly when no sample is waiting.
 8. A result is never applied to other samples than its row lists.
 9. A failed run never makes a sample a carrier or clear.
 10. The next worklist loses no failed run, and reading it back gives the same report.

@@ -27,8 +27,8 @@ Portions is the most that any sample gives. Tests, Missed and False alarms are e
 | `--max-miss-rate RATE`, `--max-missed NUMBER` | The limit on misses, as a share of the carriers or as an expected number. Give either or both. A share needs a frequency above 0, so if you expect no carriers, give a small one such as `0.01%`. |
 | `--all` | List every candidate. |
 | `--exact` | Print every digit of the chosen layout's expected tests, misses and false alarms. |
-| `--worklist` | Print only the tests that are called for, done or due, as CSV to fill in. |
-| `--results FILE` | Read that CSV, and print only the calls and the due tests. With `--worklist`, print the next worklist. |
+| `--worklist` | Print only the runs that are done, failed or due, as CSV to fill in. |
+| `--results FILE` | Read that CSV, and print only the calls and the due or stuck tests. With `--worklist`, print the next worklist. |
 
 An option that takes a value is refused if it's given twice. `--worklist` and `--results` are refused with `--all` or `--exact`.
 
@@ -95,7 +95,39 @@ Nothing is due now, and `tmp/poolplan $options --results third.csv` has the call
 
 A sample is a carrier if its own test is positive. It's clear if that test is negative, or is ruled out by a negative pool or by its grid's rule. Otherwise it's waiting, as is every sample of a grid that lacks a row's or a column's result. Unexplained names each positive pool whose samples are all clear. It may hide a missed carrier, but it changes no call.
 
-In the file, rows, columns and a row's samples may be in any order, other columns are ignored, and cells are trimmed. A result is `positive` or `negative`, in any letter case. An empty one or a missing row means not done. The file is refused, with the test's name, if a test isn't on the sheet, is listed twice, has other samples than on the sheet, has any other word as its result, or has a result but isn't called for.
+In the file, rows, columns and a row's samples may be in any order, other columns are ignored, and cells are trimmed. Write `positive`, `negative` or `failed`, in any letter case. An empty cell or a missing row means not done. The file is refused, with the test's name, if a test isn't on the sheet, is listed twice with no failed row, is listed three times, has other samples than on the sheet, has any other word as its result, or has a result or a failed run but isn't called for.
+
+## Repeating a test
+If a reaction gives no reading, write `failed`. That isn't a result, so it calls for nothing and rules nothing out. A repeat is pipetted afresh, so this example has more material than the last:
+
+    options='--samples 26 --frequency 1.5% --rates examples/rates.csv --material 7 --max-miss-rate 4%'
+
+    test,samples,result
+    P1,1 2 3 4 5 6 7 8 9,negative
+    P2,10 11 12 13 14 15 16 17 18,failed
+    P3,19 20 21 22 23 24 25 26,failed
+
+With that in first.csv, `tmp/poolplan $options --results first.csv --worklist > second.csv` keeps each failed row, and adds one for its repeat:
+
+    test,samples,result
+    P1,1 2 3 4 5 6 7 8 9,negative
+    P2,10 11 12 13 14 15 16 17 18,failed
+    P2,10 11 12 13 14 15 16 17 18,
+    P3,19 20 21 22 23 24 25 26,failed
+    P3,19 20 21 22 23 24 25 26,
+
+Say that P2 fails again. It's then stuck, and its samples stay waiting, for you to deal with by hand. `tmp/poolplan $options --results second.csv` says so:
+
+    Layout: nested pools of 9 > 3
+    Tests: 1 done, 1 due, 3 failed
+    Carriers: none
+    Clear: 1-9
+    Waiting: 10-26
+    Unexplained: none
+    Due P3: 19-26
+    Stuck P2: 10-18
+
+**A repeat is only due if each of its samples has a portion to spare,** beyond those that the rest of the sheet may need. Otherwise the test is stuck after one failure, and gets no empty row. With `--material 3`, these pools' samples may need all three portions, so P2 and P3 would both be stuck at once. The choice of layout keeps nothing back for repeats. Twice the layout's Portions is enough for all of them.
 
 ## The candidates
 A candidate needs no more portions than there are, and names no pool that's larger than the batch or than the rates go.
@@ -125,10 +157,12 @@ Proved of the steps that the sheet is printed from:
 
 Proved of a screening, whose tests are listed from those steps:
 - Each sample has one test of its own, and is just one of carrier, clear and waiting, by the rules above. Only its own positive test makes it a carrier.
-- A test is due exactly when the results meet its When and it has no result. A result for a test that isn't called for is refused.
-- Further results never change a carrier or a clear sample, and never cancel a test that was called for.
-- Nothing is due exactly when no sample is waiting.
-- Each result comes from a row with that test's name and just its samples, and no row's result is lost or changed. Splitting the file into rows, and skipping the blank ones, is only tested.
+- A test is due or stuck exactly when the results meet its When and it has no result. A result or a failed run for a test that isn't called for is refused.
+- Failed runs make no difference to any sample's call.
+- A test is only due if it has failed at most once, and each of its samples has material for all of its runs so far, its due ones, and one of each test that it has left on the sheet. A test is only stuck if it has failed twice or would break that rule, and none is stuck unless some run has failed.
+- Further results never change a carrier or a clear sample, and a test that was called for stays so, though it may get stuck.
+- Nothing is due or stuck exactly when no sample is waiting.
+- Each result or failed run comes from a row with that test's name and just its samples, and none is lost or changed as the rows are read. Splitting the file into rows, and skipping the blank ones, is only tested.
 
 Proved of the numbers:
 - A rate or a limit that's accepted has exactly the value that you wrote, and a rate is from 0 to 1.
@@ -138,6 +172,7 @@ Proved of the numbers:
 Only tested:
 - The formulas for the figures, so it isn't proved that they're what you should expect from the sheet. They're compared digit for digit, with imperfect tests, in two ways. One follows the steps for every set of carriers and every test result, for up to seven samples in pools, eight in grids, and a full grid of 3 x 3. The other is a separate model that reads only the steps. It's tried on pools for up to 997 samples, on grids of 10 x 10, 8 x 12 and 24 x 4 for 377, and on generated rates and layouts.
 - Printing the table and the sheet. The printed sheet is read back and compared with the steps, and the chosen layout's printed figures with what the model expects from that sheet.
-- That a screening's tests have the sheet's names, samples, Whens and order, which the proofs above rely on. So are Unexplained, and printing the worklist and the calls. All of these are compared with a separate model that reads the printed sheet, in every state that seven small screenings can reach, and after each result of generated ones with up to 50 samples. The built program also screens 100,003 samples alone, in nested pools and in grids.
+- That a screening's tests have the sheet's names, samples, Whens and order, which the proofs above rely on. So are Unexplained, and printing the worklist and the calls. All of these are compared with a separate model that reads the printed sheet, in every state that seven small screenings can reach, and after each result of generated ones with up to 50 samples. The built program also screens 100,003 samples alone, in nested pools and in grids, and in grids again with every test failing once.
+- That the printed worklist has every failed run, and gives the same report when it's read back, and which of two repeats gets a last spare portion. These are compared with the same model, in every state of three small screenings with up to two failed runs, and in generated ones with up to 20 samples where a third of the runs fail, with and without spare material.
 - How ties are broken, and which layout is shown for a kind that misses too many.
 - Splitting up the command line and the CSV, reading whole numbers and amounts, which other inputs are refused, and the exit codes.
