@@ -142,9 +142,12 @@ The figures assume that samples carry the marker independently, and that tests e
 ## What's proved, and what's tested
 `stet prove --list-claims` lists the claims. They cover every run that reaches an answer. That a run does reach one, without a panic or running out of memory, is only tested.
 
+The proofs don't cover reading your files or printing the answer. They also take the formulas for expected tests and misses on trust. All of that is only tested, as the last list says.
+
 Proved of the choice:
-- It's made for the samples, frequency, material and rates that were read. Its limit lets through just the layouts that meet every limit you gave, and never one that misses a larger share of the carriers than `--max-miss-rate`.
-- By the figures that are worked out, the chosen layout meets that limit, and no candidate that meets it has fewer expected tests. If any candidate meets it, one is chosen. The candidates are all of those described above, and no others.
+- It's made for the samples, frequency, material and rates that were read.
+- The chosen layout meets every limit on misses that you gave, and no candidate that meets them has fewer expected tests. If any candidate meets them, one is chosen.
+- The candidates are all of those described above, and no others.
 
 Proved of the steps that the sheet is printed from:
 - They're the chosen layout's own. Each sample goes into just the pools that the layout gives it, in the right rounds, and no step is empty.
@@ -155,14 +158,16 @@ Proved of the steps that the sheet is printed from:
 - No two pools have the same name, and a grid's rows and columns have only that grid's samples.
 - No pool has more samples than the largest size in the rates.
 
-Proved of a screening, whose tests are listed from those steps:
+Proved of a screening, given that its tests are the sheet's, which is only tested:
 - Each sample has one test of its own, and is just one of carrier, clear and waiting, by the rules above. Only its own positive test makes it a carrier.
-- A test is due or stuck exactly when the results meet its When and it has no result. A result or a failed run for a test that isn't called for is refused.
+- A test is due or stuck exactly when it's called for and has no result. It's called for once the results meet its When on the sheet. A result or a failed run for a test that isn't called for is refused.
 - Failed runs make no difference to any sample's call.
-- A test is only due if it has failed at most once, and each of its samples has material for all of its runs so far, its due ones, and one of each test that it has left on the sheet. A test is only stuck if it has failed twice or would break that rule, and none is stuck unless some run has failed.
+- A test that has failed twice is never due.
+- Doing all of the due tests leaves each of their samples a portion for every test that it hasn't yet had on the sheet.
+- A test is only stuck if it has failed twice, or if running it would leave a sample with less than that. Nothing is stuck unless some run has failed.
 - Further results never change a carrier or a clear sample, and a test that was called for stays so, though it may get stuck.
-- Nothing is due or stuck exactly when no sample is waiting.
-- Each result or failed run comes from a row with that test's name and just its samples, and none is lost or changed as the rows are read. Splitting the file into rows, and skipping the blank ones, is only tested.
+- While any sample is waiting, some test is due or stuck. Once none is waiting, no test is.
+- When the rows are matched to the tests, no result or failed run is lost, changed or made up. Each goes to the test that has its row's name and just its row's samples.
 
 Proved of the numbers:
 - A rate or a limit that's accepted has exactly the value that you wrote, and a rate is from 0 to 1.
@@ -172,7 +177,8 @@ Proved of the numbers:
 Only tested:
 - The formulas for the figures, so it isn't proved that they're what you should expect from the sheet. They're compared digit for digit, with imperfect tests, in two ways. One follows the steps for every set of carriers and every test result, for up to seven samples in pools, eight in grids, and a full grid of 3 x 3. The other is a separate model that reads only the steps. It's tried on pools for up to 997 samples, on grids of 10 x 10, 8 x 12 and 24 x 4 for 377, and on generated rates and layouts.
 - Printing the table and the sheet. The printed sheet is read back and compared with the steps, and the chosen layout's printed figures with what the model expects from that sheet.
-- That a screening's tests have the sheet's names, samples, Whens and order, which the proofs above rely on. So are Unexplained, and printing the worklist and the calls. All of these are compared with a separate model that reads the printed sheet, in every state that seven small screenings can reach, and after each result of generated ones with up to 50 samples. The built program also screens 100,003 samples alone, in nested pools and in grids, and in grids again with every test failing once.
+- That a screening's tests have the sheet's names, samples, Whens and order. The Unexplained line, and printing the worklist and the calls, are only tested too. All of these are compared with a separate model that reads the printed sheet, in every state that seven small screenings can reach, and after each result of generated ones with up to 50 samples. The built program also screens 100,003 samples alone, in nested pools and in grids, and in grids again with every test failing once.
 - That the printed worklist has every failed run, and gives the same report when it's read back, and which of two repeats gets a last spare portion. These are compared with the same model, in every state of three small screenings with up to two failed runs, and in generated ones with up to 20 samples where a third of the runs fail, with and without spare material.
 - How ties are broken, and which layout is shown for a kind that misses too many.
-- Splitting up the command line and the CSV, reading whole numbers and amounts, which other inputs are refused, and the exit codes.
+- Reading your files: that every row of rates reaches the choice, and that every row of results that isn't blank reaches the report and the next worklist.
+- Splitting up the command line, reading whole numbers and amounts, that good input is accepted, which other input is refused, and the exit codes.
