@@ -42,3 +42,39 @@ These look deliberate, but could hurt a user. Unless it says otherwise, each use
 6. **`--frequency 0 --max-missed 0` accepts any layout.** For 380 samples and `--material 3` it chooses 32 > 16 and shows no misses, though that layout misses 19% of any carriers.
 7. **Four rounds or more only use sizes that divide.** In item 2's batch with `--material 4`, the choice is 32 > 16 > 4, at 30.07 tests. By my model, 32 > 11 > 4 takes 29.56.
 8. **Long rates are slow for a large batch,** and every `--results` pays again. For 10,000 samples in pools of up to 96, rates of 15 digits took 51 seconds, and short ones 4. For 900 samples they took 1.3 seconds.
+
+## 2027-01-07, second review, at 690350c
+One very small bug, in which bad row a refusal names. I found no wrong figure, choice or call, and no panic. The code hasn't changed since the review above, so its bug is still open.
+
+### What I tried
+- The printed sheet and `--exact`, for 1,200 random plans of 1 to 400 samples. The rates were shuffled, often had no row for size 1, and included 0, 1 and rates that improve with size. Of those plans, 841 had a choice, 43 of them grids. For each, a separate model, not committed, read the sheet and agreed with every digit. Every sample was there, within its material.
+- The edge of the limit, in the same plans. A `--max-missed` of exactly the choice's misses keeps it, and one just below doesn't. The short table agreed with `--all`, also when no layout was acceptable.
+- 35 odd files of rates, with decimal commas, empty cells, ragged rows, bare CRs, a second header, and sizes such as `010` and `0x10`. Amounts at the edge of a portion, with seven places, and as large as they go.
+- Results with ragged rows, tabs, non-breaking spaces and control characters. Changing the options during a screening, and entering work that was done by hand.
+- Size, with large pools. `--all` for 384 samples in pools of up to 384 took 3 seconds, and 100,000 samples in pools of up to 96 took 4. See item 6 for the slow ones.
+
+### Bug: a refusal can name a later bad row, and not the first
+With this in results.csv, where the last row has lost its comma:
+
+    test,samples,result
+    P1,1 2 3 4 5 6 7 8 9,maybe
+    P2,10 11 12 13 14 15 16 17 18
+
+run:
+
+    tmp/main --samples 26 --frequency 1.5% --rates examples/rates.csv --material 3 \
+      --max-miss-rate 4% --results results.csv
+
+**The right answer** is a refusal that names P1, on line 2. NOTES.md says, "A refusal names the first bad row in the file", and its only exception is for runs that aren't called for.
+
+**The program** says `a row has a different number of cells than the header, on line 3`. The file is still refused, with exit code 2, so no call is wrong.
+
+### For the owner to decide
+These look deliberate, but could hurt a user. Unless it says otherwise, each uses the options of the bug above.
+
+1. **A carrier that's found by hand can't be recorded.** Say that P2 is positive, and P2.1 to P2.3 are negative. The report has `Clear: 1-26` and `Unexplained: P2`. If the technician follows that up and adds `S14,14,positive`, the file is refused, since S14 isn't called for. So the only report to be had calls a known carrier clear. The same row is refused when P2 is stuck, so that screening can never be finished.
+2. **A sample can be clear though a tube of it alone was positive.** Take `--samples 92 --frequency 8% --material 3 --max-miss-rate 5%`, with the rows `1,0.5%,0.2%` and `7,1%,0.3%` as rates. G2.R7 holds only sample 92. If it's positive along with G2.R2 and G2.C3, and the rest are negative, 92 is clear with no retest. The only sign is `Unexplained: G2.R7`, which doesn't give the sample. This follows from NOTES.md's rule that a line of one sample is still a pool.
+3. **Changed options aren't always noticed.** After README.md's first round, give `--material 2`, as someone might who enters what's left. The file is accepted, the Layout line becomes `simple pools of 9`, and S10 to S18 are due, where the sheet on the bench asks for P2.1 to P2.3.
+4. **Stray quotes can hide a row of rates too,** as they do a result in item 4 above. Give the rates a `note` column, and the rows `1,0.5%,0.2%,kit A`, `8,1.5%,0.3%,"` and `16,4%,0.4%,"`. Then `--samples 380 --frequency 0.5% --material 3 --max-miss-rate 7%` chooses 8 > 3 at 58.98 tests, and without the ditto marks 16 > 4 at 38.52. The output doesn't show which rates were read.
+5. **Two settled rules in NOTES.md have a cost.** With `--samples 380 --frequency 35% --max-miss-rate 10%`, pools of 24 save 14 tests over individual tests, and miss 11.25 carriers in place of 0.67. With `--samples 28 --frequency 0.1% --material 2`, the batch meets the 4% limit on average, but a carrier among samples 1 to 16 is missed 4.48% of the time.
+6. **A long frequency alone is slow when the rates go to large pools,** even for hundreds of samples. Take `--samples 800 --material 3 --max-miss-rate 5%`, with the rows `1,0.5%,0.2%` and `1000,1%,0.3%`. A frequency of `0.00333333333333333` took 106 seconds, and `0.0033` took 13, with up to three runs going at once. Both chose 48 > 7. README.md warns of long rates and large pools.
