@@ -688,3 +688,37 @@ test "a failed test is stuck if the material doesn't allow a repeat" with scenar
       """
   })
 }
+
+fn expect_refused_for_quotes(arguments: Str, file: Str, line: Int) {
+  message = refusal(arguments)
+  expect message.starts_with("poolplan: {file}: ") and message.contains("quote")
+  expect "{message} ".contains(", on line {line} ")
+}
+
+test "ditto marks don't hide a result" with scenarios {
+  results = """
+    test,samples,result,note
+    P1,1 2 3 4 5 6 7 8 9,negative,kit A
+    P2,10 11 12 13 14 15 16 17 18,negative,"
+    P3,19 20 21 22 23 24 25 26,positive,"
+
+    """
+  with_results(results, () => {
+    expect_refused_for_quotes("{nested_26} --results results.csv", "results.csv", 3)
+  })
+}
+
+test "ditto marks don't hide a row of rates" with scenarios {
+  rates = """
+    pool_size,false_negative,false_positive,note
+    1,0.5%,0.2%,kit A
+    8,1.5%,0.3%,"
+    16,4%,0.4%,"
+
+    """
+  options = "--samples 380 --frequency 0.5% --rates noted.csv --material 3 --max-miss-rate 7%"
+  with_tool(() => {
+    write_file("noted.csv", rates)
+    expect_refused_for_quotes(options, "noted.csv", 3)
+  })
+}
