@@ -722,3 +722,68 @@ test "ditto marks don't hide a row of rates" with scenarios {
     expect_refused_for_quotes(options, "noted.csv", 3)
   })
 }
+
+// What someone may type in a column of their own, and whether that's one cell on one line.
+table Note    | written: Str      | is_proper: Bool {
+  empty       | ""                | true
+  plain       | "kit A"           | true
+  quoted      | `"dry, 5"" tray"` | true
+  lone_quote  | `""""`            | true
+  ditto       | `"`               | false
+  opening     | `"faint`          | false
+  closing     | `tray 5"`         | false
+  doubled     | `"5""`            | false
+  extra_ditto | `dry,"`           | false
+  with_lf     | "\"one\ntwo\""    | false
+  with_crlf   | "\"one\r\ntwo\""  | false
+  with_cr     | "\"one\rtwo\""    | false
+}
+
+type LineEnd = lf | crlf | blank_line
+
+// Adds a note to each of the lines, and gives the command that file. It has to print what it does
+// without the notes, or else refuse the first line whose note isn't proper.
+fn expect_no_hidden_row(command: Str, lines: [Str], notes: [Note], line_end: LineEnd) {
+  ending = match line_end {
+    :lf => "\n"
+    :crlf => "\r\n"
+    :blank_line => "\n\n"
+  }
+
+  var text = "", bad_lines = List<Int>()
+  for at, line in lines {
+    if not notes[at].is_proper { bad_lines.push(text.count("\n") + 1) }
+    text.add("{line},{notes[at].written}{ending}")
+  }
+
+  write_file("plain.csv", lines.join("\n"))
+  write_file("noted.csv", text)
+  match bad_lines.first() {
+    some(line) => expect_refused_for_quotes("{command} noted.csv", "noted.csv", line)
+    none => expect output_of("{command} noted.csv") == output_of("{command} plain.csv")
+  }
+}
+
+type LineIndex = Int where 0 <= it <= 3
+
+test "whatever the notes, every row of either file is read, or the file is refused" (
+  placed: [(LineIndex, Note); 2],
+  line_end: LineEnd,
+) with scenarios {
+  var notes = [Note.plain; 4]
+  for (at, note) in placed { notes[at] = note }
+
+  // Each of these rows shows in the output.
+  rates = ["pool_size,false_negative,false_positive", "1,1%,1%", "2,2%,2%", "3,3%,3%"]
+  results = ["test,samples,result", "S1,1,negative", "S2,2,failed", "S3,3,positive"]
+  options = "--samples 3 --frequency 1% --max-missed 1"
+  with_tool(() => {
+    expect_no_hidden_row("{options} --material 2 --all --rates", rates, notes, line_end)
+    expect_no_hidden_row(
+      "{options} --material 1 --rates rates.csv --results",
+      results,
+      notes,
+      line_end,
+    )
+  })
+}
