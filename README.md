@@ -39,6 +39,8 @@ The file of rates is CSV. A row gives the chance that a pool with a carrier test
     8,1.5%,0.3%
     16,4%,0.4%
 
+**A row is one line,** in the rates and in the results. A line break inside any cell is refused, with the line where its row starts, even in the header or a column that's ignored. A stray `"`, such as a ditto mark, could otherwise hide the rows after it. A quoted cell on one line, such as `"dry, 5"" tray"`, is fine.
+
 The exit code is 0 for a plan or a screening, finished or not, 1 if no layout is acceptable, 2 for a bad option or file, and 3 if the output couldn't be written. A closed pipe, as with `| head`, ends it quietly with 141.
 
 ## A screening

@@ -1,5 +1,6 @@
 // The test's error rates at each pool size, which is how dilution comes into the figures.
 import csv
+import ./csv_lines
 import ./probability { Probability }
 
 // A number of samples.
@@ -32,9 +33,7 @@ pub Problem is Shown {
 }
 
 // Reads CSV that has a column for each field of Rates. The rows may be in any order.
-pub fn parse(text: Str) -> Assay {
-  from_rows(csv.decode<Rates>(text, ',', csv.RecordOptions { trim_cells: true }))
-}
+pub fn parse(text: Str) -> Assay { from_rows(csv_lines.decode<Rates>(text)) }
 
 fn from_rows(take rows: List<Rates>) -> Assay {
   // No row is lost, changed or made up.

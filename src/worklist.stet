@@ -1,5 +1,6 @@
 // The CSV that goes to the bench with a row for each run, and comes back with their results.
 import csv
+import ./csv_lines
 import ./schedule { Position, Test }
 import ./screening { Failures, Outcome, Screening, max_runs }
 import ./screening_rules { are_in_order, fit_material }
@@ -62,7 +63,7 @@ pub fn parse(text: Str, take tests: List<Test>, portions: Int) -> Screening {
     identical(result.tests, old tests) and result.portions == portions
   }
 
-  rows = csv.decode<Row>(text, ',', csv.RecordOptions { trim_cells: true })
+  rows = csv_lines.decode<Row>(text)
   from_rows(rows.filter(row => row != Row { test: "", samples: "", result: "" }), tests, portions)
 }
 

@@ -15,7 +15,7 @@ test "an empty result or a missing row means not done" {
 
 test "a file is read as a spreadsheet or a person may save it" {
   text = "\u{feff}result, samples ,note,test\r\n"
-    + "nEGATIVE,5,\"faint, so\r\nread twice\",S5\r\n"
+    + "nEGATIVE,5,\"faint, so read twice\",S5\r\n"
     + ",,,\r\n,,second plate,\r\n\r\n"
     + " Positive ,\" 5  4\",,\tP2 \r\n"
   expect csv_for(results_in(text))
