@@ -787,3 +787,11 @@ test "whatever the notes, every row of either file is read, or the file is refus
     )
   })
 }
+
+test "a bad result is named ahead of a later row that has lost a comma" with scenarios {
+  results = "test,samples,result\nP1,1 2 3 4 5 6 7 8 9,maybe\nP2,10 11 12 13 14 15 16 17 18\n"
+  with_results(results, () => {
+    expect refusal("{nested_26} --results results.csv")
+      == "poolplan: results.csv: the result of P1 must be positive, negative, failed or empty"
+  })
+}
