@@ -62,3 +62,41 @@ test "both of a test's rows are checked" {
   expect with_rows("P2,4 5,negative\nP2,4,failed") fails BadRow.other_samples("P2")
   expect with_rows("P2,4 5,failed\nP2,4 5,faint") fails BadRow.unknown_result("P2")
 }
+
+// A row for sample #'s own test, and part of the message if it's refused on line #.
+table RowKind      | row: Str        | complaint: Str {
+  good             | "S#,#,"         | ""
+  not_called_for   | "S#,#,positive" | "S# has a result, but"
+  unknown_test     | "X#,#,"         | `"X#" isn't on the sheet`
+  repeated         | "S1,1,"         | "S1 is listed twice"
+  other_samples    | "S#,1,"         | "S# has other samples"
+  unknown_result   | "S#,#,maybe"    | "the result of S# must be"
+  too_few_cells    | "S#,#"          | "cells than the header, on line #"
+  too_many_cells   | "S#,#,,"        | "cells than the header, on line #"
+  open_quote       | `S#,#,"`        | "a quote isn't closed, on line #"
+  bare_quote       | `S#,#",`        | "contains a quote, on line #"
+  text_after_quote | `"S"#,#,`       | "closing quote, on line #"
+  bare_cr          | "S#,#\r,"       | "by an LF, on line #"
+}
+
+test "the first bad row is reported whatever its fault, and a run that isn't called for last" {
+  kinds = [each(RowKind.all), each(RowKind.all), each(RowKind.good, :open_quote)]
+  var rows: Text = "S1,1,\n", bad = List<Text>(), uncalled = List<Text>()
+  for at, kind in kinds {
+    line = "{at + 3}"
+    rows.add(kind.row.replace("#", line) + "\n")
+    complaint = kind.complaint.replace("#", line)
+    match kind {
+      :good => {}
+      :not_called_for => uncalled.push(complaint)
+      else => bad.push(complaint)
+    }
+  }
+
+  var message = ""
+  _ = with_rows(rows) catch e { message = "{e}" }
+  match (bad + uncalled).first() {
+    some(complaint) => expect message.contains(complaint)
+    none => expect message == ""
+  }
+}
