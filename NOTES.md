@@ -35,7 +35,7 @@ Reading results:
 - The layout is chosen before the results are read. So if none is acceptable, the exit code is 1 even if the file of results is bad too.
 - A test's name has to be written as on the sheet, so `p1` and `S017` are refused. So are samples that are given as a range, or that have one twice.
 - A row with no test, samples or result is skipped, since that's how a spreadsheet saves a blank one.
-- A refusal names the first bad row in the file. Results and failed runs that aren't called for are looked for last, and the first of them on the sheet is named.
+- A refusal names the first bad row in the file, whether for its test, samples, result, number of cells or quotes. Results and failed runs that aren't called for are looked for last, and the first of them on the sheet is named.
 
 Repeats:
 - A sample's spare portions are what's left after every run so far, failed or not, and one for each of its tests on the sheet that hasn't been run. That includes a grid's retest, whatever the rows and columns so far say.

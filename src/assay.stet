@@ -33,7 +33,11 @@ pub Problem is Shown {
 }
 
 // Reads CSV that has a column for each field of Rates. The rows may be in any order.
-pub fn parse(text: Str) -> Assay { from_rows(csv_lines.decode<Rates>(text)) }
+pub fn parse(text: Str) -> Assay {
+  var rows = List<Rates>()
+  csv_lines.each_row<Rates>(text, row => rows.push(row))
+  from_rows(rows)
+}
 
 fn from_rows(take rows: List<Rates>) -> Assay {
   // No row is lost, changed or made up.

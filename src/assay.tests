@@ -15,6 +15,15 @@ test "columns are found by name, as a spreadsheet or a person writes them" {
   expect (rates.false_negative.text(), rates.false_positive.text()) == ("2%", "1%")
 }
 
+test "blank lines and rows are skipped" {
+  expect parse("\n{header}1,1%,1%\n,,\n\n4,2%,1%\n").rows.map(row => row.pool_size) == [1, 4]
+}
+
+test "a missing column is reported on the header's line, with or without rows" {
+  text = "\npool_size,false_negative\n" + each("", "1,1%\n", "1,\"\n")
+  expect parse(text) fails csv.RecordError { column: "false_positive", line: 2, .. }
+}
+
 test "rates that are missing or ambiguous are refused" {
   expect parse(header) fails Problem.no_rows
   expect parse("{header}4,1%,1%\n2,0,0\n4,2%,1%\n") fails Problem.repeated_size(4)

@@ -10,21 +10,31 @@ pub LineBreakInCell is Shown {
   }
 }
 
-// Finds the columns by their names in the header, and trims the cells.
-pub fn decode<T: csv.Csv + Owned>(text: Str) -> List<T> {
-  end = find_quoted_line_break(text) else return decode_csv<T>(text)
+// Passes on each row as it's read, and fails at the first that can't be. Columns are found by
+// their names in the header, and cells are trimmed.
+pub fn each_row<T: csv.Csv + Owned>(text: Str, handle: fn(T)) {
+  end = find_quoted_line_break(text) else return each_csv_row<T>(text, handle)
   line = text[..end].count("\n") + 1
 
   // An earlier line's fault comes first, and csv has better advice for a quote in mid-cell.
-  _ = decode_csv<T>(text[..end]) catch csv.ParseError(e) {
+  each_csv_row<T>(text[..end], handle) catch csv.ParseError(e) {
     if e.line < line or e.kind is :bare_quote | :text_after_quote { fail e }
   }
 
   fail LineBreakInCell { line }
 }
 
-fn decode_csv<T: csv.Csv + Owned>(text: Str) -> List<T> {
-  csv.decode<T>(text, ',', csv.RecordOptions { trim_cells: true })
+fn each_csv_row<T: csv.Csv + Owned>(text: Str, handle: fn(T)) {
+  options = csv.RecordOptions { trim_cells: true }
+  var reader = csv.named_reader(text, ',')
+
+  // A missing column is the header's fault, even if there are no rows.
+  _ = csv.decode<T>(text.lines().first_items(reader.line).join("\n"), ',', options)
+
+  while reader.next() {
+    // A spreadsheet saves a blank row as its commas.
+    if reader.row.any(cell => cell != "") { handle(reader.decode<T>(options)) }
+  }
 }
 
 fn find_quoted_line_break(text: Str) -> Size? {

@@ -2,7 +2,7 @@
 import csv
 import ./csv_lines
 import ./schedule { Position, Test }
-import ./screening { Failures, Outcome, Screening, max_runs }
+import ./screening { Failures, NotCalledFor, Outcome, Screening, max_runs }
 import ./screening_rules { are_in_order, fit_material }
 
 data Row { test: Text, samples: Text, result: Text }
@@ -63,8 +63,16 @@ pub fn parse(text: Str, take tests: List<Test>, portions: Int) -> Screening {
     identical(result.tests, old tests) and result.portions == portions
   }
 
-  rows = csv_lines.decode<Row>(text)
-  from_rows(rows.filter(row => row != Row { test: "", samples: "", result: "" }), tests, portions)
+  var rows = List<Row>()
+  csv_lines.each_row<Row>(text, row => {
+    if row != Row { test: "", samples: "", result: "" } { rows.push(row) }
+  }) catch unreadable {
+    // An earlier bad row comes first. But part of a file can't show that a run isn't called for.
+    _ = from_rows(rows, tests, portions) catch NotCalledFor(_) {}
+    fail unreadable
+  }
+
+  from_rows(rows, tests, portions)
 }
 
 spec fn Row.is_for(self, test: Test) -> Bool {
