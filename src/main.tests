@@ -795,3 +795,30 @@ test "a bad result is named ahead of a later row that has lost a comma" with sce
       == "poolplan: results.csv: the result of P1 must be positive, negative, failed or empty"
   })
 }
+
+test "a stuck test says if it has too little material, unless it has failed twice" with scenarios {
+  results = [
+    "test,samples,result,note",
+    `P1,1 2 3 4 5 6 7 8 9,failed,"dry, 5"" tray"`,
+    `P1,1 2 3 4 5 6 7 8 9,failed,""""`,
+    `P2,10 11 12 13 14 15 16 17 18,failed,""""`,
+    "P2,10 11 12 13 14 15 16 17 18,positive,",
+    "P3,19 20 21 22 23 24 25 26,failed,",
+    "P3,19 20 21 22 23 24 25 26,,",
+  ]
+  with_results(results.join("\n"), () => {
+    expect output_of("{nested_26} --results results.csv") == """
+      Layout: nested pools of 9 > 3
+      Tests: 1 done, 0 due, 4 failed
+      Carriers: none
+      Clear: none
+      Waiting: 1-26
+      Unexplained: none
+      Stuck P1: 1-9
+      Stuck P3: 19-26 (too little material)
+      Stuck P2.1: 10-12 (too little material)
+      Stuck P2.2: 13-15 (too little material)
+      Stuck P2.3: 16-18 (too little material)
+      """
+  })
+}
