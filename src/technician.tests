@@ -129,7 +129,7 @@ pub fn Bench.worklist(self) -> Text {
 }
 
 pub fn Bench.report(self, layout_name: Str) -> Text {
-  (calls, due) = (@calls(), @due())
+  (calls, wanted, due) = (@calls(), @wanted(), @due())
   stuck = @unfinished().filter(tube => not due.has(tube))
   failed: Text = if @failed.is_empty() { "" } else { ", {@failed_runs()} failed" }
   unexplained = @tubes
@@ -144,7 +144,11 @@ pub fn Bench.report(self, layout_name: Str) -> Text {
     "Unexplained: {joined(unexplained.map(pool => pool.name))}",
   ]
   lines += due.map(tube => "Due {tube.name}: {ranges(tube.samples)}")
-  lines += stuck.map(tube => "Stuck {tube.name}: {ranges(tube.samples)}")
+  for tube in stuck {
+    cause = if wanted.has(tube) { " (too little material)" } else { "" }
+    lines.push("Stuck {tube.name}: {ranges(tube.samples)}{cause}")
+  }
+
   lines.join("\n") + "\n"
 }
 
