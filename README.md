@@ -131,6 +131,10 @@ Say that P2 fails again. It's then stuck, and its samples stay waiting, for you 
 
 **A repeat is only due if each of its samples has a portion to spare,** beyond those that the rest of the sheet may need. Otherwise the test is stuck after one failure, and gets no empty row. With `--material 3`, these pools' samples may need all three portions, so P2 and P3 would both be stuck at once. The choice of layout keeps nothing back for repeats. Twice the layout's Portions is enough for all of them.
 
+A stuck test that hasn't failed twice says why it's stuck:
+
+    Stuck P2: 10-18 (too little material)
+
 ## The candidates
 A candidate needs no more portions than there are, and names no pool that's larger than the batch or than the rates go.
 

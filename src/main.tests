@@ -678,7 +678,7 @@ test "a failed test is stuck if the material doesn't allow a repeat" with scenar
       Unexplained: none
       Due P1: 1-9
       Due P3: 19-26
-      Stuck P2: 10-18
+      Stuck P2: 10-18 (too little material)
       """
     expect output_of("{nested_26} --results results.csv --worklist") == """
       test,samples,result

@@ -2,7 +2,7 @@
 import ./comparison
 import ./layout { Layout }
 import ./pipetting { runs_in }
-import ./screening { Screening, Status }
+import ./screening { Screening, Status, max_runs }
 
 pub fn report(layout: Layout, screening: Screening) -> Text {
   var text: Text = """
@@ -15,8 +15,11 @@ pub fn report(layout: Layout, screening: Screening) -> Text {
 
     """
   for (status, label) in [(Status.due, "Due"), (:stuck, "Stuck")] {
-    for test in screening.tests_that_are(status) {
-      text.add("{label} {test.name()}: {listed(runs_in(test.samples()))}\n")
+    for at in screening.positions_of(status) {
+      test = screening.tests[at]
+      lacks_material = status is :stuck and screening.failures[at] < max_runs
+      cause = if lacks_material { " (too little material)" } else { "" }
+      text.add("{label} {test.name()}: {listed(runs_in(test.samples()))}{cause}\n")
     }
   }
 

@@ -139,16 +139,13 @@ fn status_of(at: Position, tests: [Test], results: [Outcome?], failures: Failure
 }
 
 // In the sheet's order.
-pub fn Screening.tests_that_are(self, status: Status) -> List<Test> {
+pub fn Screening.positions_of(self, status: Status) -> List<Position> {
   claim result.is_empty() == not @statuses.has(status)
-  claim identical(
-    result,
-    range_list(0, @tests.size).filter(at => @statuses[at] == status).map(at => @tests[at]),
-  )
+  claim result == range_list(0, @tests.size).filter(at => @statuses[at] == status)
 
-  var found = List<Test>()
-  for at, test in @tests {
-    if @statuses[at] == status { found.push(test) }
+  var found = List<Position>()
+  for at in 0..@tests.size {
+    if @statuses[at] == status { found.push(at) }
   }
 
   found

@@ -27,7 +27,7 @@ fn result_among(name: Str, positive: Str, negative: Str) -> Outcome? {
 }
 
 fn Screening.names(self, status: Status) -> Text {
-  @tests_that_are(status).map(test => test.name()).join(" ")
+  @positions_of(status).map(at => @tests[at].name()).join(" ")
 }
 
 fn Screening.due_names(self) -> Text { @names(:due) }
