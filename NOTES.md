@@ -1,7 +1,7 @@
 # Notes
 
 ## Open questions about the spec
-- **Should a failed test be repeated when the material has no portion to spare?** The ticket says that it's due again, but a repeat is pipetted afresh, and the layout may already need every portion. With material for 3 tests and pools of 9 > 3, a repeat of P2 could need sample 10 four times. I kept rule 2, so that test is stuck after one failure. The other way is to repeat a pool while there's any material, and risk having none left for a carrier's own test. With twice the layout's portions, this never comes up.
+None.
 
 ## Rules that must always hold
 1. Every sample is in the layout, including leftovers that make a smaller pool.

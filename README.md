@@ -44,7 +44,7 @@ The file of rates is CSV. A row gives the chance that a pool with a carrier test
 The exit code is 0 for a plan or a screening, finished or not, 1 if no layout is acceptable, 2 for a bad option or file, and 3 if the output couldn't be written. A closed pipe, as with `| head`, ends it quietly with 141.
 
 ## A screening
-Give the same options every time, since they choose the layout. Start with the first worklist:
+Give the same options every time, since they choose the layout. **`--material` is always the amount at the start,** and not what's left. A smaller amount may choose another layout, and your results may still be accepted for it. Start with the first worklist:
 
     options='--samples 26 --frequency 1.5% --rates examples/rates.csv --material 3 --max-miss-rate 4%'
     tmp/poolplan $options --worklist > first.csv
@@ -68,7 +68,7 @@ At any point, `tmp/poolplan $options --results first.csv` says how things stand:
     Due P2.2: 13-15
     Due P2.3: 16-18
 
-The next worklist keeps those results, and adds the due tests. **Send it to a new file,** because the shell empties the file after `>` before it can be read.
+The next worklist keeps those results, and adds the due tests. **Send it to a new file,** because the shell empties the file after `>` before it can be read. Keep the old file too, since **the next worklist drops your own columns,** such as notes.
 
     tmp/poolplan $options --results first.csv --worklist > second.csv
 
@@ -98,6 +98,8 @@ Nothing is due now, and `tmp/poolplan $options --results third.csv` has the call
 A sample is a carrier if its own test is positive. It's clear if that test is negative, or is ruled out by a negative pool or by its grid's rule. Otherwise it's waiting, as is every sample of a grid that lacks a row's or a column's result. Unexplained names each positive pool whose samples are all clear. It may hide a missed carrier, but it changes no call.
 
 In the file, rows, columns and a row's samples may be in any order, other columns are ignored, and cells are trimmed. Write `positive`, `negative` or `failed`, in any letter case. An empty cell or a missing row means not done. The file is refused, with the test's name, if a test isn't on the sheet, is listed twice with no failed row, is listed three times, has other samples than on the sheet, has any other word as its result, or has a result or a failed run but isn't called for.
+
+**Tests done outside the sheet's rules can't be recorded.** If you follow up an unexplained or stuck pool by hand, keep those results elsewhere. The report won't show a carrier that you find that way, and may still call it clear.
 
 ## Repeating a test
 If a reaction gives no reading, write `failed`. That isn't a result, so it calls for nothing and rules nothing out. A repeat is pipetted afresh, so this example has more material than the last:
@@ -143,7 +145,7 @@ A candidate needs no more portions than there are, and names no pool that's larg
 - **Nested pools** of any two sizes, or of more sizes that each divide the one before. The sizes get smaller, and the last is at least 2. A positive pool is split into pools of the next size, and finally its samples are tested alone. One portion for each round.
 - **Grids** of every shape from 2 x 2 that the batch reaches the last row of. Each row and column is a pool, and a sample is tested alone if both of its pools are positive. If only rows or only columns are positive, all of their samples are. Three portions.
 
-The figures assume that samples carry the marker independently, and that tests err independently. They're worked out in exact decimals, and rounded only for printing. Hundreds of samples in pools of up to 96 take under a second. The time grows quickly with the largest pool, to about 35 seconds for 1,000 samples in pools of up to 1,000. Rates with 15 digits, as a spreadsheet may write them, take several times as long.
+The figures assume that samples carry the marker independently, and that tests err independently. They're worked out in exact decimals, and rounded only for printing. Hundreds of samples in pools of up to 96 take under a second. The time grows quickly with the largest pool, to about 35 seconds for 1,000 samples in pools of up to 1,000. Rates with 15 digits, as a spreadsheet may write them, take several times as long. A long frequency, such as `0.00333333333333333`, is slow too, even with short rates.
 
 ## What's proved, and what's tested
 `stet prove --list-claims` lists the claims. They cover every run that reaches an answer. That a run does reach one, without a panic or running out of memory, is only tested.
