@@ -822,3 +822,81 @@ test "a stuck test says if it has too little material, unless it has failed twic
       """
   })
 }
+
+// The choice is one grid of 7 x 7, and each sample has one portion to spare.
+const grid_49 = "--samples 49 --frequency 8% --rates sparse.csv --material 4 --max-miss-rate 5%"
+
+// The row of results for one of that grid's lines, such as R1.
+fn grid_row(line: Str, result: Str) -> Text {
+  number = line[1..].to_int() else panic("that's a row or a column")
+  (first, step) = if line.starts_with("R") { (7 * number - 6, 1) } else { (number, 7) }
+  "G1.{line},{List.filled_by(7, i => "{first + i * step}").join(" ")},{result}\n"
+}
+
+// A file with these rows, and then a negative one for each of the grid's other lines.
+fn grid_results(rows: [(Str, Str)]) -> Text {
+  var text: Text = "test,samples,result\n"
+  for (line, result) in rows { text.add(grid_row(line, result)) }
+  for line in "R1 R2 R3 R4 R5 R6 R7 C1 C2 C3 C4 C5 C6 C7".words() {
+    if rows.all(row => row.0 != line) { text.add(grid_row(line, "negative")) }
+  }
+
+  text
+}
+
+test "a repeat that's on the worklist keeps its portion when another test fails" with scenarios {
+  with_results(grid_results([("R1", "failed"), ("C1", "failed"), ("C1", "")]), () => {
+    expect output_of("{grid_49} --results results.csv") == """
+      Layout: grids of 7 x 7
+      Tests: 12 done, 1 due, 2 failed
+      Carriers: none
+      Clear: none
+      Waiting: 1-49
+      Unexplained: none
+      Due G1.C1: 1, 8, 15, 22, 29, 36, 43
+      Stuck G1.R1: 1-7 (too little material)
+      """
+  })
+}
+
+test "the other repeats share what's left, and the rows stay in the sheet's order" with scenarios {
+  results = grid_results([("C3", ""), ("R1", "failed"), ("C2", "failed"), ("C3", "failed")])
+  with_results(results, () => {
+    expect output_of("{grid_49} --results results.csv --worklist") == """
+      test,samples,result
+      G1.R1,1 2 3 4 5 6 7,failed
+      G1.R2,8 9 10 11 12 13 14,negative
+      G1.R3,15 16 17 18 19 20 21,negative
+      G1.R4,22 23 24 25 26 27 28,negative
+      G1.R5,29 30 31 32 33 34 35,negative
+      G1.R6,36 37 38 39 40 41 42,negative
+      G1.R7,43 44 45 46 47 48 49,negative
+      G1.C1,1 8 15 22 29 36 43,negative
+      G1.C2,2 9 16 23 30 37 44,failed
+      G1.C2,2 9 16 23 30 37 44,
+      G1.C3,3 10 17 24 31 38 45,failed
+      G1.C3,3 10 17 24 31 38 45,
+      G1.C4,4 11 18 25 32 39 46,negative
+      G1.C5,5 12 19 26 33 40 47,negative
+      G1.C6,6 13 20 27 34 41 48,negative
+      G1.C7,7 14 21 28 35 42 49,negative
+      """
+  })
+}
+
+test "of two repeats on the worklist, the first on the sheet gets the portion" with scenarios {
+  with_results(grid_results([("C1", "failed"), ("C1", ""), ("R1", "failed"), ("R1", "")]), () => {
+    expect output_of("{grid_49} --results results.csv") == """
+      Layout: grids of 7 x 7
+      Tests: 12 done, 1 due, 2 failed
+      Carriers: none
+      Clear: none
+      Waiting: 1-49
+      Unexplained: none
+      Due G1.R1: 1-7
+      Stuck G1.C1: 1, 8, 15, 22, 29, 36, 43 (too little material)
+      """
+    next = output_of("{grid_49} --results results.csv --worklist")
+    expect next.lines().filter(row => row.ends_with(",")) == ["G1.R1,1 2 3 4 5 6 7,"]
+  })
+}
