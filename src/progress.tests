@@ -4,7 +4,7 @@ import ./assay { Count }
 import ./schedule
 import ./screening { NotCalledFor }
 import ./sheet
-import ./technician { Bench }
+import ./technician { Bench, Tube }
 import ./worklist
 
 fn bench_for(layout: Layout, samples: Count, spare: Int) -> Bench {
@@ -25,10 +25,10 @@ fn expect_agreement(bench: Bench, layout: Layout, samples: Count) {
   is_finished = printed.contains(", 0 due") and not printed.contains("\nStuck ")
   expect is_finished == printed.contains("Waiting: none\n")
 
-  // The filled rows alone, in reverse, lead to that worklist and have the same report.
-  filled = rows.lines()[1..].filter(row => not row.ends_with(",")).reversed().join("\n")
-  from_filled = read_back("test,samples,result\n{filled}", layout, samples, bench.portions)
-  expect worklist.csv_for(from_filled) == rows and report(layout, from_filled) == printed
+  // The technician's file, in reverse, leads to that worklist and has the same report.
+  reversed = bench.file().lines()[1..].reversed().join("\n")
+  from_file = read_back("test,samples,result\n{reversed}", layout, samples, bench.portions)
+  expect worklist.csv_for(from_file) == rows and report(layout, from_file) == printed
 
   // Whatever the rules say, a sample that has never been in a negative test mustn't be cleared.
   negatives = bench.tubes.filter(tube => bench.results.get(tube.name) == "negative")
@@ -102,6 +102,29 @@ test "so does every state of a smaller one with up to two failed runs" {
   try_every_state(layout, samples, spare: each(0, 1, 2), max_failed: 2)
 }
 
+test "so does a grid whose lines have any mix of failed runs and empty rows" {
+  set_time_limit(120s)
+  layout = Layout.grid(2, 2)
+  start = bench_for(layout, 4, spare: each(0, 1, 2))
+  histories = ["", "empty", "failed", "failed empty", "failed negative", "failed failed"]
+  var benches: List<Bench> = [start]
+  for line in start.due() {
+    benches =
+      benches.flat_map(bench => histories.map(history => with_history(bench, line, history)))
+  }
+
+  for bench in benches { expect_agreement(bench, layout, 4) }
+}
+
+// `history` has a word for each of the tube's rows.
+fn with_history(take bench: Bench, tube: Tube, history: Str) -> Bench {
+  for word in history.words() {
+    if word == "empty" { bench.empty_rows.add(tube.name) } else { bench.run(tube, word) }
+  }
+
+  bench
+}
+
 type Samples = Int where 1 <= it <= 50
 type SmallSide = Int where 2 <= it <= 11
 type Percent = Int where 0 <= it <= 100
@@ -145,6 +168,7 @@ test "a screening whose runs often fail agrees with the sheet, and never runs ou
   for layout in [Layout.pools([a + b, a]), :pools([2 * a * b, a * b, a]), :grid(a, b)] {
     var bench = bench_for(layout, samples, spare)
     while rng.choice(bench.due()) is some(tube) {
+      if rng.below(3) == 0 { bench = bench.with_next_worklist() }
       bench.run(tube, any_outcome(edit rng))
       expect_agreement(bench, layout, samples)
       expect_enough_material(bench)

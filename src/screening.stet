@@ -4,8 +4,8 @@ part proofs/screening
 import ./rationing
 import ./schedule { Grid, Position, Test }
 import ./screening_rules {
-  any_positive, are_called_for, are_in_order, are_rationed, earns, fit_material, follow_runs,
-  follow_sheet, is_in_positive, is_own, is_read, is_ruled_out, meets_when, points_to,
+  any_positive, are_called_for, are_in_order, are_rationed, are_served_in_turn, earns, fit_material,
+  follow_runs, follow_sheet, is_in_positive, is_own, is_read, is_ruled_out, meets_when, points_to,
   pools_are_awaited, portions_needed, reads,
 }
 
@@ -31,13 +31,19 @@ pub type Screening {
   pub readonly tests: List<Test>,
   pub readonly results: List<Outcome?>,  // none if the test isn't done
   pub readonly failures: List<Failures>,
+  pub readonly has_empty_row: List<Bool>,  // it's on the worklist, so it may be under way
   pub readonly statuses: List<Status>,
   pub readonly portions: Int,  // how many runs each sample had material for at the start
-} where results.size == tests.size, failures.size == tests.size, statuses.size == tests.size
+}
+  where results.size == tests.size,
+    failures.size == tests.size,
+    has_empty_row.size == tests.size,
+    statuses.size == tests.size
   claim are_in_order(@tests) and follow_sheet(@tests, @results)
   claim are_called_for(@failures, @tests, @results)
   claim follow_runs(@statuses, @tests, @results, @failures)
   claim are_rationed(@statuses, @tests, @failures, @portions)
+  claim are_served_in_turn(@statuses, @tests, @failures, @has_empty_row, @portions)
   claim if @statuses.has(:stuck) { @failures.any(count => count > 0) }
 
 pub spec fn Screening.gives(self, call: Call, sample: Int) -> Bool {
@@ -70,8 +76,9 @@ pub fn Screening.start(take tests: List<Test>, portions: Int) -> Screening {
 
   results: List<Outcome?> = List.filled(tests.size, none)
   failures: List<Failures> = List.filled(tests.size, 0)
-  statuses = statuses_of(tests, results, failures, portions)
-  Screening { tests, results, failures, statuses, portions }
+  has_empty_row = List.filled(tests.size, false)
+  statuses = statuses_of(tests, results, failures, has_empty_row, portions)
+  Screening { tests, results, failures, has_empty_row, statuses, portions }
 }
 
 // Of the runs that aren't called for, this fails with the first on the sheet, since the later ones
@@ -80,9 +87,10 @@ pub fn Screening.new(
   take tests: List<Test>,
   take results: List<Outcome?>,
   take failures: List<Failures>,
+  take has_empty_row: List<Bool>,
   portions: Int,
 ) -> Screening {
-  require results.size == tests.size, failures.size == tests.size
+  require results.size == tests.size, failures.size == tests.size, has_empty_row.size == tests.size
   proved require are_in_order(tests), fit_material(tests, portions)
   claim succeeds
     == (follow_sheet(old tests, old results)
@@ -91,6 +99,7 @@ pub fn Screening.new(
     identical(result.tests, old tests)
       and result.results == old results
       and result.failures == old failures
+      and result.has_empty_row == old has_empty_row
       and result.portions == portions
   }
 
@@ -101,20 +110,22 @@ pub fn Screening.new(
     fail NotCalledFor.has_result(test.name())
   }
 
-  statuses = statuses_of(tests, results, failures, portions)
-  Screening { tests, results, failures, statuses, portions }
+  statuses = statuses_of(tests, results, failures, has_empty_row, portions)
+  Screening { tests, results, failures, has_empty_row, statuses, portions }
 }
 
 fn statuses_of(
   tests: [Test],
   results: [Outcome?],
   failures: [Failures],
+  has_empty_row: [Bool],
   portions: Int,
 ) -> List<Status> {
   proved require are_in_order(tests), follow_sheet(tests, results), failures.size == tests.size
-  proved require fit_material(tests, portions)
+  proved require has_empty_row.size == tests.size, fit_material(tests, portions)
   claim follow_runs(result, tests, results, failures)
   claim are_rationed(result, tests, failures, portions)
+  claim are_served_in_turn(result, tests, failures, has_empty_row, portions)
   claim if result.has(:stuck) { failures.any(count => count > 0) }
 
   var statuses = List.filled_by(tests.size, at => status_of(at, tests, results, failures[at]))

@@ -18,7 +18,7 @@ fn screening_of(
   tests = schedule.tests_in(sheet.steps_for(layout, samples))
   results = tests.map(test => result_among(test.name(), positive, negative))
   failures = tests.map(test => Failures(failed.words().list().count(name => name == test.name())))
-  Screening.new(tests, results, failures, portions)
+  Screening.new(tests, results, failures, List.filled(tests.size, false), portions)
 }
 
 fn result_among(name: Str, positive: Str, negative: Str) -> Outcome? {

@@ -184,3 +184,67 @@ pub spec fn are_rationed(
     }
   }
 }
+
+// Spare portions go first to the repeats that have an empty row and then to the others, each group
+// in the sheet's order.
+pub spec fn turn_of(at: Int, has_empty_row: [Bool]) -> Int {
+  require 0 <= at < has_empty_row.size
+
+  if has_empty_row[at] { at } else { has_empty_row.size + at }
+}
+
+// How much of the sample one test takes. A due repeat doesn't count until it has had its turn.
+pub spec fn share_of(
+  sample: Int,
+  test: Test,
+  status: Status,
+  failures: Int,
+  had_turn: Bool,
+) -> Int {
+  if not test.has(sample) { return 0 }
+  if status is :due and not had_turn { 1 } else { runs_needed(status, failures) }
+}
+
+// Like portions_needed, but without the repeats that are due at this turn or a later one.
+pub spec fn needed_before(
+  turn: Int,
+  sample: Int,
+  statuses: [Status],
+  tests: [Test],
+  failures: [Failures],
+  has_empty_row: [Bool],
+) -> Int {
+  require statuses.size == tests.size, failures.size == tests.size, has_empty_row.size == tests.size
+
+  range_list(0, tests.size).sum(
+    i => share_of(sample, tests[i], statuses[i], failures[i], turn_of(i, has_empty_row) < turn)
+  )
+}
+
+// No test is stuck because of a portion that went to a repeat with a later turn.
+pub spec fn are_served_in_turn(
+  statuses: [Status],
+  tests: [Test],
+  failures: [Failures],
+  has_empty_row: [Bool],
+  portions: Int,
+) -> Bool {
+  statuses.size == tests.size
+    and failures.size == tests.size
+    and has_empty_row.size == tests.size
+    and every at, test in tests {
+      if statuses[at] is :stuck and failures[at] < 2 {
+        any sample: Int {
+          test.has(sample)
+            and needed_before(
+              turn_of(at, has_empty_row),
+              sample,
+              statuses,
+              tests,
+              failures,
+              has_empty_row,
+            ) + failures[at] > portions
+        }
+      }
+    }
+}

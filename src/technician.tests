@@ -9,6 +9,7 @@ pub data Bench {
   portions: Int,
   results: Map<Text, Text> = Map(),
   failed: Map<Text, Int> = Map(),
+  empty_rows: Set<Text> = Set(),
 }
 
 pub fn bench_for(printed_sheet: Str, portions: Int) -> Bench {
@@ -27,6 +28,7 @@ pub fn bench_for(printed_sheet: Str, portions: Int) -> Bench {
 }
 
 pub fn Bench.run(edit self, tube: Tube, outcome: Str) {
+  @empty_rows.retain(name => name != tube.name)
   if outcome == "failed" { @failed.increment(tube.name) } else { @results[tube.name] = outcome }
 }
 
@@ -69,7 +71,7 @@ pub fn Bench.wanted(self) -> List<Tube> { @unfinished().filter(tube => @failures
 
 pub fn Bench.due(self) -> List<Tube> {
   var due = List<Tube>(), planned = self
-  for tube in @wanted() {
+  for tube in @wanted().sorted_by(tube => not @empty_rows.has(tube.name)) {
     is_repeat = @failed.has(tube.name)
     if tube.samples.all(sample => planned.spare(sample) >= Int(is_repeat)) {
       due.push(tube)
@@ -77,7 +79,7 @@ pub fn Bench.due(self) -> List<Tube> {
     }
   }
 
-  due
+  @tubes.filter(tube => due.has(tube))
 }
 
 fn Bench.spare(self, sample: Int) -> Int {
@@ -117,12 +119,19 @@ pub fn Tube.row(self, outcome: Str) -> Text {
   "{@name},{@samples.map(sample => "{sample}").join(" ")},{outcome}\n"
 }
 
-pub fn Bench.worklist(self) -> Text {
-  due = @due()
+pub fn Bench.with_next_worklist(self) -> Bench {
+  Bench { ..self, empty_rows: Set.of(@due().map(tube => tube.name)) }
+}
+
+pub fn Bench.worklist(self) -> Text { @with_next_worklist().file() }
+
+pub fn Bench.file(self) -> Text {
   var text = "test,samples,result\n"
   for tube in @tubes {
     text += tube.row("failed").repeat(@failures_of(tube))
-    if @results.has(tube.name) or due.has(tube) { text += tube.row(@result_of(tube.name)) }
+    if @results.has(tube.name) or @empty_rows.has(tube.name) {
+      text += tube.row(@result_of(tube.name))
+    }
   }
 
   text

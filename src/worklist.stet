@@ -93,8 +93,19 @@ spec fn Row.says(self, outcome: Outcome?) -> Bool {
   }
 }
 
-spec fn Row.is_kept(self, test: Test, outcome: Outcome?, failures: Int) -> Bool {
-  @is_for(test) and if @says_failed() { failures > 0 } else { @says(outcome) }
+spec fn Row.is_kept(
+  self,
+  test: Test,
+  outcome: Outcome?,
+  failures: Int,
+  has_empty_row: Bool,
+) -> Bool {
+  @is_for(test)
+    and if @says_failed() {
+      failures > 0
+    } else {
+      @says(outcome) and has_empty_row == (outcome is none)
+    }
 }
 
 spec fn lists(cell: Str, sample: Int) -> Bool {
@@ -121,10 +132,21 @@ fn from_rows(rows: [Row], take tests: List<Test>, portions: Int) -> Screening {
     }
   }
 
-  // No row's result is lost, and no failed run.
+  // And each empty row.
+  claim if succeeds {
+    every at, test in result.tests {
+      if result.has_empty_row[at] {
+        any row in rows { row.records(test, none) }
+      }
+    }
+  }
+
+  // No row is lost, whether it has a result, has a failed run or is empty.
   claim if succeeds {
     every row in rows {
-      any at, test in result.tests { row.is_kept(test, result.results[at], result.failures[at]) }
+      any at, test in result.tests {
+        row.is_kept(test, result.results[at], result.failures[at], result.has_empty_row[at])
+      }
     }
   }
 
@@ -141,11 +163,13 @@ fn from_rows(rows: [Row], take tests: List<Test>, portions: Int) -> Screening {
 
   var results: List<Outcome?> = List.filled(tests.size, none)
   var failures: List<Failures> = List.filled(tests.size, 0)
+  var has_empty_row = List.filled(tests.size, false)
   var listed = Set<Position>()  // the tests that have a row besides their failed ones
   for done, row in rows {
     invariant every earlier in rows[..done] {
       any i, test in tests {
-        earlier.is_kept(test, results[i], failures[i]) and (earlier.says_failed() or listed.has(i))
+        earlier.is_kept(test, results[i], failures[i], has_empty_row[i])
+          and (earlier.says_failed() or listed.has(i))
       }
     }
 
@@ -166,10 +190,11 @@ fn from_rows(rows: [Row], take tests: List<Test>, portions: Int) -> Screening {
 
     listed.add(at)
     results[at] = row.outcome()
+    has_empty_row[at] = results[at] is none
     prove row.records(tests[at], results[at])
   }
 
-  Screening.new(tests, results, failures, portions)
+  Screening.new(tests, results, failures, has_empty_row, portions)
 }
 
 // Whether the cell has each of these samples once, in any order, and nothing else.
