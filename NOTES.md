@@ -14,6 +14,8 @@ None.
 8. A result is never applied to other samples than its row lists.
 9. A failed run never makes a sample a carrier or clear.
 10. The next worklist loses no failed run, and reading it back gives the same report.
+11. Every row of my files that isn't blank is read, or the file is refused.
+12. A repeat with an empty row never loses its portion to one without, and due tests never need more material than there is.
 
 ## Other rules
 Planning:
@@ -39,5 +41,5 @@ Reading results:
 
 Repeats:
 - A sample's spare portions are what's left after every run so far, failed or not, and one for each of its tests on the sheet that hasn't been run. That includes a grid's retest, whatever the rows and columns so far say.
-- If a grid's row and column have both failed, and the sample that they share has one portion to spare, the row is due and the column is stuck. A repeat that's already in the file keeps its portion.
+- A repeat that has been run has used its portion, whether or not it was due. So it can leave even a repeat with an empty row stuck.
 - A repeat that was run with no portion to spare is still read, and its result counts. A test that's called for is then stuck, even if it never failed, if one of its samples has too little left to finish the sheet.

@@ -133,6 +133,8 @@ Say that P2 fails again. It's then stuck, and its samples stay waiting, for you 
 
 **A repeat is only due if each of its samples has a portion to spare,** beyond those that the rest of the sheet may need. Otherwise the test is stuck after one failure, and gets no empty row. With `--material 3`, these pools' samples may need all three portions, so P2 and P3 would both be stuck at once. The choice of layout keeps nothing back for repeats. Twice the layout's Portions is enough for all of them.
 
+A grid's row and column may both need a sample's last spare portion. Spare portions go first to the repeats that have an empty row in your file, since those may be under way, and then to the others. Each group goes in the sheet's order, whatever the file's order. A repeat with nothing to spare is stuck even if it has an empty row, and the next worklist drops that row.
+
 A stuck test that hasn't failed twice says why it's stuck:
 
     Stuck P2: 10-18 (too little material)
@@ -173,9 +175,10 @@ Proved of a screening, given that its tests are the sheet's, which is only teste
 - A test that has failed twice is never due.
 - Doing all of the due tests leaves each of their samples a portion for every test that it hasn't yet had on the sheet.
 - A test is only stuck if it has failed twice, or if running it would leave a sample with less than that. Nothing is stuck unless some run has failed.
+- No repeat is stuck because its portion was kept for one that comes after it in the order above. So one with an empty row never gives way to a due one without.
 - Further results never change a carrier or a clear sample, and a test that was called for stays so, though it may get stuck.
 - While any sample is waiting, some test is due or stuck. Once none is waiting, no test is.
-- When the rows are matched to the tests, no result or failed run is lost, changed or made up. Each goes to the test that has its row's name and just its row's samples.
+- When the rows are matched to the tests, no result, failed run or empty row is lost, changed or made up. Each goes to the test that has its row's name and just its row's samples.
 
 Proved of the numbers:
 - A rate or a limit that's accepted has exactly the value that you wrote, and a rate is from 0 to 1.
@@ -186,7 +189,7 @@ Only tested:
 - The formulas for the figures, so it isn't proved that they're what you should expect from the sheet. They're compared digit for digit, with imperfect tests, in two ways. One follows the steps for every set of carriers and every test result, for up to seven samples in pools, eight in grids, and a full grid of 3 x 3. The other is a separate model that reads only the steps. It's tried on pools for up to 997 samples, on grids of 10 x 10, 8 x 12 and 24 x 4 for 377, and on generated rates and layouts.
 - Printing the table and the sheet. The printed sheet is read back and compared with the steps, and the chosen layout's printed figures with what the model expects from that sheet.
 - That a screening's tests have the sheet's names, samples, Whens and order. The Unexplained line, and printing the worklist and the calls, are only tested too. All of these are compared with a separate model that reads the printed sheet, in every state that seven small screenings can reach, and after each result of generated ones with up to 50 samples. The built program also screens 100,003 samples alone, in nested pools and in grids, and in grids again with every test failing once.
-- That the printed worklist has every failed run, and gives the same report when it's read back, and which of two repeats gets a last spare portion. These are compared with the same model, in every state of three small screenings with up to two failed runs, and in generated ones with up to 20 samples where a third of the runs fail, with and without spare material.
+- That the printed worklist has every failed run, and gives the same report when it's read back, and the cause on a Stuck line. These are compared with the same model, in every state of three small screenings with up to two failed runs, in a grid of 2 x 2 with every mix of failed runs and empty rows, and in generated ones with up to 20 samples where a third of the runs fail, with and without spare material.
 - How ties are broken, and which layout is shown for a kind that misses too many.
-- Reading your files: that every row of rates reaches the choice, and that every row of results that isn't blank reaches the report and the next worklist.
+- Reading your files: that every row of rates reaches the choice, and that every row of results that isn't blank reaches the report and the next worklist. Both are tried with stray quotes and line breaks in a column of notes. Which bad row a refusal names is tried for every pair of ten faults.
 - Splitting up the command line, reading whole numbers and amounts, that good input is accepted, which other input is refused, and the exit codes.

@@ -3,7 +3,7 @@ part proofs/rationing
 
 import ./schedule { Test }
 import ./screening { Failures, Status, max_runs }
-import ./screening_rules { are_rationed, runs_needed }
+import ./screening_rules { are_rationed, are_served_in_turn, needed_before, share_of, turn_of }
 
 // How many portions are spoken for, by sample.
 type Bookings { portions: Map<Int, Int> = Map() }
@@ -19,15 +19,22 @@ fn Bookings.add(edit self, test: Test, runs: Int) {
 }
 
 // Makes a due test stuck if one of its samples might then need more than it has. Spare portions go
-// to the repeats in the sheet's order.
-pub fn hold_back(edit statuses: List<Status>, tests: [Test], failures: [Failures], portions: Int) {
-  require statuses.size == tests.size, failures.size == tests.size
+// first to the repeats that have an empty row, since those may be under way.
+pub fn hold_back(
+  edit statuses: List<Status>,
+  tests: [Test],
+  failures: [Failures],
+  has_empty_row: [Bool],
+  portions: Int,
+) {
+  require statuses.size == tests.size, failures.size == tests.size, has_empty_row.size == tests.size
   proved require every at, status in statuses {
     if status is :due | :stuck { (status is :stuck) == (failures[at] == max_runs) }
   }
 
   claim are_rationed(statuses, tests, failures, portions)
-  claim only_holds_back(old statuses, statuses, tests.size)
+  claim are_served_in_turn(statuses, tests, failures, has_empty_row, portions)
+  claim only_holds_back(old statuses, statuses, has_empty_row, 2 * tests.size)
 
   var booked = Bookings {}
   for at, test in tests {
@@ -40,24 +47,29 @@ pub fn hold_back(edit statuses: List<Status>, tests: [Test], failures: [Failures
     booked.add(test, max(failures[at] + Int(statuses[at] is :done), 1))
   }
 
-  for at, test in tests {
-    invariant only_holds_back(old statuses, statuses, at)
-    invariant every sample: Int {
-      booked.of(sample) == total_for(sample, statuses, tests, failures, at)
-    }
+  spec var turn = 0
+  for pass, is_listed in [true, false] {
+    invariant turn == pass * tests.size
+    invariant only_holds_back(old statuses, statuses, has_empty_row, turn)
+    invariant booked.are_settled_before(turn, statuses, tests, failures, has_empty_row, portions)
 
-    invariant every i in 0..at { booked.justify(statuses[i], tests[i], failures[i], portions) }
+    for at, test in tests {
+      invariant turn == pass * tests.size + at
+      invariant only_holds_back(old statuses, statuses, has_empty_row, turn)
+      invariant booked.are_settled_before(turn, statuses, tests, failures, has_empty_row, portions)
 
-    spec before = statuses
-    if statuses[at] is :due {
-      repeats = Int(failures[at] > 0)
-      if test.samples().all(sample => booked.of(sample) + repeats <= portions) {
-        booked.add(test, repeats)
-      } else {
-        statuses[at] = :stuck
+      spec before = statuses
+      if statuses[at] is :due and has_empty_row[at] == is_listed {
+        repeats = Int(failures[at] > 0)
+        if test.samples().all(sample => booked.of(sample) + repeats <= portions) {
+          booked.add(test, repeats)
+        } else {
+          statuses[at] = :stuck
+        }
       }
-    }
 
-    proof turn_changes_one_share(before, statuses, tests, failures, at)
+      proof turn_changes_one_share(before, statuses, tests, failures, has_empty_row, at, turn)
+      spec turn += 1
+    }
   }
 }

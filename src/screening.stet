@@ -132,7 +132,7 @@ fn statuses_of(
 
   // The layout was chosen to fit the material, so only a failed run can leave a sample short.
   if failures.any(count => count > 0) {
-    rationing.hold_back(edit statuses, tests, failures, portions)
+    rationing.hold_back(edit statuses, tests, failures, has_empty_row, portions)
   }
 
   statuses
