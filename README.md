@@ -176,6 +176,7 @@ Proved of a screening, given that its tests are the sheet's, which is only teste
 - Doing all of the due tests leaves each of their samples a portion for every test that it hasn't yet had on the sheet.
 - A test is only stuck if it has failed twice, or if running it would leave a sample with less than that. Nothing is stuck unless some run has failed.
 - No repeat is stuck because its portion was kept for one that comes after it in the order above. So one with an empty row never gives way to a due one without.
+- Giving an empty row to just the due tests, as the next worklist does, leaves the same tests due and stuck.
 - Further results never change a carrier or a clear sample, and a test that was called for stays so, though it may get stuck.
 - While any sample is waiting, some test is due or stuck. Once none is waiting, no test is.
 - When the rows are matched to the tests, no result, failed run or empty row is lost, changed or made up. Each goes to the test that has its row's name and just its row's samples.

@@ -6,7 +6,7 @@ import ./schedule { Grid, Position, Test }
 import ./screening_rules {
   any_positive, are_called_for, are_in_order, are_rationed, are_served_in_turn, earns, fit_material,
   follow_runs, follow_sheet, is_in_positive, is_own, is_read, is_ruled_out, meets_when, points_to,
-  pools_are_awaited, portions_needed, reads,
+  pools_are_awaited, portions_needed, reads, needed_before, share_of, turn_of,
 }
 
 pub type Outcome = positive | negative
@@ -56,6 +56,15 @@ pub spec fn Screening.has_open_test(self) -> Bool { @statuses.has(:due) or @stat
 pub spec fn Screening.continues(self, earlier: Screening) -> Bool {
   identical(@tests, earlier.tests)
     and every at, outcome in earlier.results { outcome is none or @results[at] == outcome }
+}
+
+// It has the same tests, material and runs as the other, and an empty row for just its due tests.
+pub spec fn Screening.is_next_worklist_of(self, other: Screening) -> Bool {
+  identical(@tests, other.tests)
+    and @portions == other.portions
+    and @results == other.results
+    and @failures == other.failures
+    and every at, status in other.statuses { @has_empty_row[at] == (status is :due) }
 }
 
 pub type NotCalledFor = has_result(test: Text) | has_failed(test: Text)
@@ -286,6 +295,24 @@ pub proof fn failed_runs_change_no_call(one: Screening, other: Screening, call: 
 pub proof fn further_results_cancel_no_test(earlier: Screening, later: Screening, test: Test) {
   require later.continues(earlier), meets_when(test, earlier.tests, earlier.results)
   claim meets_when(test, later.tests, later.results)
+}
+
+// So reading the next worklist back changes nothing, though it has other empty rows than the file.
+pub proof fn next_worklist_keeps_statuses(now: Screening, next: Screening) {
+  require next.is_next_worklist_of(now)
+  claim next.statuses == now.statuses
+
+  prove every at, status in now.statuses {
+    if status is :due { next.statuses[at] is :due }
+  } by {
+    listed_test_stays_due(now, next, at)
+  }
+
+  prove every at, status in now.statuses {
+    if status is :stuck { next.statuses[at] is :stuck }
+  } by {
+    stuck_test_stays_stuck(now, next, at)
+  }
 }
 
 // This and the next say that nothing is due or stuck exactly when no sample is waiting.

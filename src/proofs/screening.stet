@@ -1,4 +1,4 @@
-// The inductions behind screening.stet's claims. Each follows a chain of pools.
+// The lemmas behind screening.stet's claims. Each induction follows a chain of pools.
 part of screening
 
 proof fn ruled_out_is_not_done(at: Int, tests: [Test], results: [Outcome?]) {
@@ -34,4 +34,55 @@ proof fn keeps_sample_waiting(at: Int, screening: Screening) {
   } else if screening.tests.find_where(test => reads(test, at)) is some(next) {
     keeps_sample_waiting(next, screening)
   }
+}
+
+proof fn listed_test_stays_due(now: Screening, next: Screening, at: Int) {
+  require next.is_next_worklist_of(now), 0 <= at < now.tests.size, now.statuses[at] is :due
+  claim next.statuses[at] is :due
+
+  prove next.statuses[at] is :due | :stuck
+
+  last_turn = 2 * now.tests.size
+  prove every sample: Int {
+    if now.tests[at].has(sample) {
+      needed_before(at, sample, next.statuses, next.tests, next.failures, next.has_empty_row)
+          + now.failures[at]
+        <= portions_needed(sample, now.statuses, now.tests, now.failures)
+    }
+  } by {
+    sum_is_ahead(next.shares(sample, at), now.shares(sample, last_turn), at)
+  }
+}
+
+proof fn stuck_test_stays_stuck(now: Screening, next: Screening, at: Int) {
+  require next.is_next_worklist_of(now), 0 <= at < now.tests.size, now.statuses[at] is :stuck
+  require every i, status in now.statuses {
+    if status is :due { next.statuses[i] is :due }
+  }
+
+  claim next.statuses[at] is :stuck
+
+  prove next.statuses[at] is :due | :stuck
+
+  last_turn = 2 * now.tests.size
+  prove every sample: Int {
+    if now.tests[at].has(sample) and next.statuses[at] is :due {
+      portions_needed(sample, now.statuses, now.tests, now.failures) + now.failures[at]
+        <= portions_needed(sample, next.statuses, next.tests, next.failures)
+    }
+  } by {
+    sum_is_ahead(now.shares(sample, last_turn), next.shares(sample, last_turn), at)
+  }
+}
+
+// The terms that `needed_before` adds up.
+spec fn Screening.shares(self, sample: Int, turn: Int) -> [Int] {
+  range_list(0, @tests.size).map(
+    i => share_of(sample, @tests[i], @statuses[i], @failures[i], turn_of(i, @has_empty_row) < turn)
+  )
+}
+
+proof fn sum_is_ahead(low: [Int], high: [Int], at: Int) {
+  require high.size == low.size, 0 <= at < low.size, every i, term in low { term <= high[i] }
+  claim high.sum() - low.sum() >= high[at] - low[at]
 }
