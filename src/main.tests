@@ -900,3 +900,13 @@ test "of two repeats on the worklist, the first on the sheet gets the portion" w
     expect next.lines().filter(row => row.ends_with(",")) == ["G1.R1,1 2 3 4 5 6 7,"]
   })
 }
+
+test "an amount that's too large is refused for that" with scenarios {
+  with_tool(() => {
+    options = "--samples 26 --frequency 1.5% --rates rates.csv --max-miss-rate 4%"
+    expect refusal("{options} --material 9999999999999")
+      == "poolplan: --material is too large (see --help)"
+    expect refusal("{options} --material 3 --portion=9999999999999")
+      == "poolplan: --portion is too large (see --help)"
+  })
+}
