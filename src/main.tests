@@ -1,4 +1,5 @@
 // These tests run the real main on a simulated machine.
+import decimal
 import server/scenarios { CommandResult, run_command, write_file }
 import ./helpers { probability, steps_in }
 import ./model
@@ -908,5 +909,49 @@ test "an amount that's too large is refused for that" with scenarios {
       == "poolplan: --material is too large (see --help)"
     expect refusal("{options} --material 3 --portion=9999999999999")
       == "poolplan: --portion is too large (see --help)"
+  })
+}
+
+test "an amount is accepted, or refused for a true reason, however it's written" with scenarios {
+  set_time_limit(120s)
+
+  // These count in ten-millionths, so the last digit is one place too many.
+  most = i128(Int.max_value()) * 10
+  numbers = [
+    0,
+    1,
+    10,
+    most - 10,
+    most - 1,
+    most,
+    most + 1,
+    most + 10,
+    most * 1_000_000,
+    -10,
+    -2 * most,
+  ]
+  (name, other) = each(("--material", "--portion"), ("--portion", "--material"))
+  with_tool(() => {
+    for number in numbers {
+      complaint = if number <= 0 {
+        ": must be more than 0"
+      } else if number > most {
+        " is too large"
+      } else if number % 10 != 0 {
+        " has to be a number with at most 6 decimal places"
+      } else {
+        ""
+      }
+
+      plain = decimal.text(number, 7)
+      options = "--samples 1 --frequency 1% --rates rates.csv --max-missed 1 {name}"
+      for value in [" {plain}", "={plain}00", " {number}e-7", " {decimal.text(number, 18)}E+11"] {
+        if complaint == "" {
+          expect output_of("{options}{value} {other} {plain}").contains("enough for 1 test of")
+        } else {
+          expect refusal("{options}{value} {other} 1") == "poolplan: {name}{complaint} (see --help)"
+        }
+      }
+    }
   })
 }
