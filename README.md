@@ -23,7 +23,7 @@ Portions is the most that any sample gives. Tests, Missed and False alarms are e
 | `--samples N` | The number of samples. The sheet numbers them from 1. |
 | `--frequency RATE` | The share expected to carry the marker. Write any rate as `0.015` or `1.5%`. |
 | `--rates FILE` | The test's error rates, as below. |
-| `--material AMOUNT`, `--portion AMOUNT` | How much there is of each sample, and how much one test takes, in the same unit and to at most six places. Without `--portion`, the material is a number of tests. |
+| `--material AMOUNT`, `--portion AMOUNT` | How much there is of each sample, and how much one test takes, in the same unit and to at most six places. An amount above 9223372036854.775807 is too large. Without `--portion`, the material is a number of tests. |
 | `--max-miss-rate RATE`, `--max-missed NUMBER` | The limit on misses, as a share of the carriers or as an expected number. Give either or both. A share needs a frequency above 0, so if you expect no carriers, give a small one such as `0.01%`. |
 | `--all` | List every candidate. |
 | `--exact` | Print every digit of the chosen layout's expected tests, misses and false alarms. |

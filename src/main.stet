@@ -196,8 +196,26 @@ fn run(options: Options) {
   }
 }
 
+// cli blames the decimal places for any amount that it can't read, even one that's out of range.
+fn with_true_reason(take refusal: cli.Error) -> cli.Error {
+  name = refusal.name
+  if refusal.reason is not :invalid or (name != "--material" and name != "--portion") {
+    return refusal
+  }
+
+  position = refusal.position else return refusal
+  match material.out_of_range(Env.args()[position].trim_prefix("{name}=")) {
+    some(:above) => cli.invalid("poolplan", "{name} is too large")
+    some(:below) => cli.invalid("poolplan", "{name}: must be more than 0")
+    none => refusal
+  }
+}
+
 fn main() -> u8 {
-  options = cli.read<Options>("poolplan", reject_repeats: true) catch e { return cli.report(e) }
+  options = cli.read<Options>("poolplan", reject_repeats: true) catch e {
+    return cli.report(with_true_reason(e))
+  }
+
   run(options) catch failure {
     return io.report(failure.exit_code, "poolplan: {system.unquoted_line(failure.message)}")
   }
