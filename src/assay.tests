@@ -24,6 +24,10 @@ test "a missing column is reported on the header's line, with or without rows" {
   expect parse(text) fails csv.RecordError { column: "false_positive", line: 2, .. }
 }
 
+test "a second byte-order mark is the header's fault" {
+  expect parse("\u{feff}\u{feff}{header}1,1%,1%\n") fails csv.RecordError { line: 1, .. }
+}
+
 test "rates that are missing or ambiguous are refused" {
   expect parse(header) fails Problem.no_rows
   expect parse("{header}4,1%,1%\n2,0,0\n4,2%,1%\n") fails Problem.repeated_size(4)

@@ -29,7 +29,8 @@ fn each_csv_row<T: csv.Csv + Owned>(text: Str, handle: fn(T)) {
   var reader = csv.named_reader(text, ',')
 
   // A missing column is the header's fault, even if there are no rows.
-  _ = csv.decode<T>(text.lines().first_items(reader.line).join("\n"), ',', options)
+  header = text.split('\n').list().first_items(reader.line).join("\n")
+  _ = csv.decode<T>("{header}\n", ',', options)
 
   while reader.next() {
     // A spreadsheet saves a blank row as its commas.
