@@ -48,7 +48,7 @@ pub fn hold_back(
   }
 
   spec var turn = 0
-  for pass, is_listed in [true, false] {
+  for pass, with_empty_row in [true, false] {
     invariant turn == pass * tests.size
     invariant only_holds_back(old statuses, statuses, has_empty_row, turn)
     invariant booked.are_settled_before(turn, statuses, tests, failures, has_empty_row, portions)
@@ -59,7 +59,7 @@ pub fn hold_back(
       invariant booked.are_settled_before(turn, statuses, tests, failures, has_empty_row, portions)
 
       spec before = statuses
-      if statuses[at] is :due and has_empty_row[at] == is_listed {
+      if statuses[at] is :due and has_empty_row[at] == with_empty_row {
         repeats = Int(failures[at] > 0)
         if test.samples().all(sample => booked.of(sample) + repeats <= portions) {
           booked.add(test, repeats)

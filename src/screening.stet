@@ -5,8 +5,8 @@ import ./rationing
 import ./schedule { Grid, Position, Test }
 import ./screening_rules {
   any_positive, are_called_for, are_in_order, are_rationed, are_served_in_turn, earns, fit_material,
-  follow_runs, follow_sheet, is_in_positive, is_own, is_read, is_ruled_out, meets_when, points_to,
-  pools_are_awaited, portions_needed, reads, needed_before, share_of, turn_of,
+  follow_runs, follow_sheet, is_in_positive, is_own, is_read, is_ruled_out, meets_when,
+  needed_before, points_to, pools_are_awaited, portions_needed, reads, share_of, turn_of,
 }
 
 pub type Outcome = positive | negative
