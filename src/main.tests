@@ -3,6 +3,7 @@ import decimal
 import server/scenarios { CommandResult, run_command, write_file }
 import ./helpers { probability, steps_in }
 import ./model
+import ./sheet { Step }
 
 const example_rates: [u8] = embed "../examples/rates.csv"
 
@@ -18,8 +19,8 @@ fn with_tool(scene: fn()) {
 
 const batch_of_380 = "--samples 380 --frequency 1.5% --rates rates.csv"
 
-fn chosen_for(arguments: Str) -> Text {
-  output = run_command("{batch_of_380} {arguments}").stdout
+// The name of the layout that a printed plan chooses.
+fn chosen_in(output: Str) -> Text {
   output.lines().filter_map(line => line.strip_prefix("Chosen: ")).join("")
 }
 
@@ -48,18 +49,17 @@ test "the best layout of each kind is compared" with scenarios {
 
 test "less material leaves fewer layouts" with scenarios {
   with_tool(() => {
-    expect chosen_for("--material 0.3 --portion 0.1 --max-missed 9").starts_with("nested")
-    expect chosen_for("--material 119.9 --portion 40 --max-missed 9") == "simple pools of 9"
-    expect chosen_for("--material 1 --max-missed 9") == "individual tests"
-    expect run_command("{batch_of_380} --material 1 --max-missed 9").stdout
-      .contains("There isn't enough material to pool")
-    expect run_command("{batch_of_380} --material 2 --max-missed 9").stdout
+    options = "{batch_of_380} --max-missed 9 --material"
+    expect chosen_in(output_of("{options} 0.3 --portion 0.1")).starts_with("nested")
+    expect chosen_in(output_of("{options} 119.9 --portion 40")) == "simple pools of 9"
+    expect chosen_in(output_of("{options} 1")) == "individual tests"
+    expect output_of("{options} 1").contains("There isn't enough material to pool")
+    expect output_of("{options} 2")
       .contains("There isn't enough material for nested pools or grids")
-    expect run_command("{batch_of_380} --material 39 --portion 40 --max-missed 9")
-      == CommandResult {
-        exit_code: 1,
-        stderr: "poolplan: --material isn't enough for one --portion\n",
-      }
+    expect run_command("{options} 39 --portion 40") == CommandResult {
+      exit_code: 1,
+      stderr: "poolplan: --material isn't enough for one --portion\n",
+    }
   })
 }
 
@@ -72,7 +72,7 @@ test "the stricter limit on misses applies" with scenarios {
       "--max-miss-rate 0.5% --max-missed 9",
       "--max-miss-rate 100% --max-missed 0.0285",
     ] {
-      expect chosen_for("--material 3 {limits}") == "individual tests"
+      expect chosen_in(output_of("{batch_of_380} --material 3 {limits}")) == "individual tests"
     }
   })
 }
@@ -172,8 +172,7 @@ test "a limit on the share of carriers missed is refused if none are expected" w
         == "poolplan: --max-miss-rate needs a --frequency above 0, however small (see --help)"
     }
 
-    output = run_command("{options} --frequency 0.0001%").stdout
-    expect output.contains("Chosen: grids of 12 x 16\n")
+    expect chosen_in(output_of("{options} --frequency 0.0001%")) == "grids of 12 x 16"
   })
 }
 
@@ -188,30 +187,20 @@ test "a bad file of rates is refused, with the place" with scenarios {
   })
 }
 
-// How often each sample is named in the printed sheet, in rows that have this text.
-fn mentions(output: Str, text: Str) -> Map<Int, Int> {
+// How often these steps list each sample.
+fn times_listed(steps: [Step]) -> Map<Int, Int> {
   var counts = Map<Int, Int>()
-  for line in output.lines() {
-    if not ["  always", "  if ", "  by "].any(start => line.starts_with(start)) { continue }
-    if not line.contains(text) { continue }
-    cell = line.split_text("  ").last() else panic("a row has cells")
-    for item in cell.split(',') {
-      (first, last) = item.trim().cut('-')
-      from = first.to_int() else panic("that's a sample")
-      to = (last else first).to_int() else panic("that's a sample")
-      for sample in from..=to { counts.increment(sample) }
-    }
-  }
-
+  for sample in steps.flat_map(step => step.samples) { counts.increment(sample) }
   counts
 }
 
 type Samples = Int where 1 <= it <= 150
 type Material = Int where 1 <= it <= 5
+type MissPercent = Int where 2 <= it <= 10
 type PerMille = Int where 0 <= it <= 150
 
 // A limit of this share of the carriers. At a frequency of 0, it has to be given as a number.
-fn limit_of(percent: Int, frequency: PerMille) -> Text {
+fn limit_of(percent: MissPercent, frequency: PerMille) -> Text {
   if frequency == 0 { "--max-missed 0" } else { "--max-miss-rate {percent}%" }
 }
 
@@ -223,8 +212,10 @@ test "the printed sheet has every sample, and never more often than its material
   with_tool(() => {
     options = "--samples {samples} --frequency 0.{frequency.zero_pad(3)} --material {material}"
     output = run_command("{options} --rates rates.csv {limit_of(10, frequency)}").stdout
-    (all, at_first, alone) =
-      (mentions(output, ""), mentions(output, "always"), mentions(output, "alone"))
+    steps = steps_in(output)
+    all = times_listed(steps)
+    at_first = times_listed(steps.filter(step => step.trigger is :always))
+    alone = times_listed(steps.filter(step => step.action is :each_alone))
     expect all.size == samples
     for sample in 1..=samples {
       expect at_first.has(sample)
@@ -237,10 +228,10 @@ test "the printed sheet has every sample, and never more often than its material
 test "a grid is chosen when the cheaper nested pools miss too many" with scenarios {
   with_tool(() => {
     options = "--samples 100 --frequency 5% --rates rates.csv --material 3 --max-miss-rate"
-    expect run_command("{options} 10%").stdout.contains("Chosen: nested pools of 20 > 4\n")
-    output = run_command("{options} 6%").stdout
-    expect output.contains("Chosen: grids of 10 x 10\n")
-    counts = mentions(output, "")
+    expect chosen_in(output_of("{options} 10%")) == "nested pools of 20 > 4"
+    output = output_of("{options} 6%")
+    expect chosen_in(output) == "grids of 10 x 10"
+    counts = times_listed(steps_in(output))
     expect counts.size == 100 and every sample in 1..=100 { counts.get(sample) == 3 }
   })
 }
@@ -256,7 +247,7 @@ fn expect_figures_fit_sheet(samples: Count, frequency: Str, rest: Str) -> Text {
   expect output.contains("expected tests:         {expected.tests}\n")
   expect output.contains("expected misses:        {expected.missed}\n")
   expect output.contains("expected false alarms:  {expected.false_alarms}\n")
-  output.lines().filter_map(line => line.strip_prefix("Chosen: ")).join("")
+  chosen_in(output)
 }
 
 test "the printed figures are what to expect from the printed sheet" with scenarios {
@@ -277,11 +268,11 @@ test "the printed figures fit the printed sheet for any batch" (
   samples: Samples,
   frequency: PerMille,
   material: Material,
-  limit: Material,
+  miss_percent: MissPercent,
 ) with scenarios {
   set_time_limit(120s)
   with_tool(() => {
-    rest = "--material {material} {limit_of(2 * limit, frequency)}"
+    rest = "--material {material} {limit_of(miss_percent, frequency)}"
     _ = expect_figures_fit_sheet(samples, "0.{frequency.zero_pad(3)}", rest)
   })
 }
@@ -418,38 +409,9 @@ test "a finished screening names the positive pools that have no carrier" with s
 
 test "a grid's samples wait for its last result, and a pool of one calls no carrier"
     with scenarios {
-  options = "--samples 92 --frequency 8% --rates sparse.csv --material 3 --max-miss-rate 5%"
-  results = """
-    test,samples,result
-    G1.R1,1 2 3 4 5 6 7,negative
-    G1.R2,8 9 10 11 12 13 14,positive
-    G1.R3,15 16 17 18 19 20 21,negative
-    G1.R4,22 23 24 25 26 27 28,negative
-    G1.R5,29 30 31 32 33 34 35,positive
-    G1.R6,36 37 38 39 40 41 42,negative
-    G1.R7,43 44 45 46 47 48 49,negative
-    G1.C1,1 8 15 22 29 36 43,positive
-    G1.C2,2 9 16 23 30 37 44,negative
-    G1.C3,3 10 17 24 31 38 45,negative
-    G1.C4,4 11 18 25 32 39 46,positive
-    G1.C5,5 12 19 26 33 40 47,negative
-    G1.C6,6 13 20 27 34 41 48,negative
-    G1.C7,7 14 21 28 35 42 49,negative
-    G2.R1,50 51 52 53 54 55 56,negative
-    G2.R2,57 58 59 60 61 62 63,negative
-    G2.R3,64 65 66 67 68 69 70,negative
-    G2.R4,71 72 73 74 75 76 77,negative
-    G2.R5,78 79 80 81 82 83 84,negative
-    G2.R6,85 86 87 88 89 90 91,negative
-    G2.R7,92,positive
-    G2.C1,50 57 64 71 78 85 92,negative
-    G2.C2,51 58 65 72 79 86,negative
-    G2.C3,52 59 66 73 80 87,negative
-    G2.C4,53 60 67 74 81 88,negative
-    G2.C5,54 61 68 75 82 89,negative
-    G2.C6,55 62 69 76 83 90,negative
-    G2.C7,56 63 70 77 84 91,
-    """
+  lines = "G1.R2=positive G1.R5=positive G1.C1=positive G1.C4=positive G2.R7=positive"
+  options = "{grids_92} --material 3"
+  results = grid_results(92, "{lines} G2.C7=")
   with_results(results, () => {
     expect output_of("{options} --results results.csv") == """
       Layout: grids of 7 x 7
@@ -465,8 +427,8 @@ test "a grid's samples wait for its last result, and a pool of one calls no carr
       Due S32: 32
       """
 
-    retests = "S8,8,positive\nS11,11,negative\nS29,29,positive\nS32,32,negative\n"
-    write_file("results.csv", "{results}negative\n{retests}")
+    retests = "S8=positive S11=negative S29=positive S32=negative"
+    write_file("results.csv", grid_results(92, "{lines} {retests}"))
     expect output_of("{options} --results results.csv") == """
       Layout: grids of 7 x 7
       Tests: 32 done, 1 due
@@ -619,41 +581,9 @@ test "a repeat's result counts as any other does" with scenarios {
 }
 
 test "a grid waits for a failed column, and a sample for its stuck test" with scenarios {
-  options = "--samples 92 --frequency 8% --rates sparse.csv --material 300 --portion 40"
-    + " --max-miss-rate 5%"
-  results = """
-    test,samples,result
-    G1.R1,1 2 3 4 5 6 7,negative
-    G1.R2,8 9 10 11 12 13 14,positive
-    G1.R3,15 16 17 18 19 20 21,negative
-    G1.R4,22 23 24 25 26 27 28,negative
-    G1.R5,29 30 31 32 33 34 35,negative
-    G1.R6,36 37 38 39 40 41 42,negative
-    G1.R7,43 44 45 46 47 48 49,negative
-    G1.C1,1 8 15 22 29 36 43,positive
-    G1.C2,2 9 16 23 30 37 44,negative
-    G1.C3,3 10 17 24 31 38 45,failed
-    G1.C4,4 11 18 25 32 39 46,negative
-    G1.C5,5 12 19 26 33 40 47,negative
-    G1.C6,6 13 20 27 34 41 48,negative
-    G1.C7,7 14 21 28 35 42 49,negative
-    G2.R1,50 51 52 53 54 55 56,positive
-    G2.R2,57 58 59 60 61 62 63,negative
-    G2.R3,64 65 66 67 68 69 70,negative
-    G2.R4,71 72 73 74 75 76 77,negative
-    G2.R5,78 79 80 81 82 83 84,negative
-    G2.R6,85 86 87 88 89 90 91,negative
-    G2.R7,92,negative
-    G2.C1,50 57 64 71 78 85 92,negative
-    G2.C2,51 58 65 72 79 86,positive
-    G2.C3,52 59 66 73 80 87,negative
-    G2.C4,53 60 67 74 81 88,negative
-    G2.C5,54 61 68 75 82 89,negative
-    G2.C6,55 62 69 76 83 90,negative
-    G2.C7,56 63 70 77 84 91,negative
-    S51,51,failed
-    S51,51,failed
-    """
+  options = "{grids_92} --material 300 --portion 40"
+  lines = "G1.R2=positive G1.C1=positive G1.C3=failed G2.R1=positive G2.C2=positive"
+  results = grid_results(92, "{lines} S51=failed S51=failed")
   with_results(results, () => {
     expect output_of("{options} --results results.csv") == """
       Layout: grids of 7 x 7
@@ -827,26 +757,33 @@ test "a stuck test says if it has too little material, unless it has failed twic
 // The choice is one grid of 7 x 7, and each sample has one portion to spare.
 const grid_49 = "--samples 49 --frequency 8% --rates sparse.csv --material 4 --max-miss-rate 5%"
 
-// The row of results for one of that grid's lines, such as R1.
-fn grid_row(line: Str, result: Str) -> Text {
-  number = line[1..].to_int() else panic("that's a row or a column")
-  (first, step) = if line.starts_with("R") { (7 * number - 6, 1) } else { (number, 7) }
-  "G1.{line},{List.filled_by(7, i => "{first + i * step}").join(" ")},{result}\n"
-}
+// With three portions or more, the choice is two grids of 7 x 7. The last row has only sample 92.
+const grids_92 = "--samples 92 --frequency 8% --rates sparse.csv --max-miss-rate 5%"
 
-// A file with these rows, and then a negative one for each of the grid's other lines.
-fn grid_results(rows: [(Str, Str)]) -> Text {
+// A file of results for a batch in grids of 7 x 7. `rows` has a word for each of its first rows,
+// such as G1.R2=failed, S8=positive or G2.C7= for an empty one. The grids' other lines are
+// negative.
+fn grid_results(samples: Count, rows: Str) -> Text {
+  var lines = Map<Text, List<Text>>()
+  for at in 0..samples {
+    for line in ["R{at % 49 / 7 + 1}", "C{at % 7 + 1}"] {
+      lines.get_or_insert("G{at / 49 + 1}.{line}", []).push("{at + 1}")
+    }
+  }
+
+  others = lines.keys().filter(line => not rows.contains("{line}=")).map(line => " {line}=negative")
   var text: Text = "test,samples,result\n"
-  for (line, result) in rows { text.add(grid_row(line, result)) }
-  for line in "R1 R2 R3 R4 R5 R6 R7 C1 C2 C3 C4 C5 C6 C7".words() {
-    if rows.all(row => row.0 != line) { text.add(grid_row(line, "negative")) }
+  for row in (rows + others.join("")).words() {
+    (name, some(outcome)) = row.cut('=') else panic("{row} has no =")
+    listed: Text = name.strip_prefix("S") else lines[name].join(" ")
+    text.add("{name},{listed},{outcome}\n")
   }
 
   text
 }
 
 test "a repeat that's on the worklist keeps its portion when another test fails" with scenarios {
-  with_results(grid_results([("R1", "failed"), ("C1", "failed"), ("C1", "")]), () => {
+  with_results(grid_results(49, "G1.R1=failed G1.C1=failed G1.C1="), () => {
     expect output_of("{grid_49} --results results.csv") == """
       Layout: grids of 7 x 7
       Tests: 12 done, 1 due, 2 failed
@@ -861,7 +798,7 @@ test "a repeat that's on the worklist keeps its portion when another test fails"
 }
 
 test "the other repeats share what's left, and the rows stay in the sheet's order" with scenarios {
-  results = grid_results([("C3", ""), ("R1", "failed"), ("C2", "failed"), ("C3", "failed")])
+  results = grid_results(49, "G1.C3= G1.R1=failed G1.C2=failed G1.C3=failed")
   with_results(results, () => {
     expect output_of("{grid_49} --results results.csv --worklist") == """
       test,samples,result
@@ -886,7 +823,7 @@ test "the other repeats share what's left, and the rows stay in the sheet's orde
 }
 
 test "of two repeats on the worklist, the first on the sheet gets the portion" with scenarios {
-  with_results(grid_results([("C1", "failed"), ("C1", ""), ("R1", "failed"), ("R1", "")]), () => {
+  with_results(grid_results(49, "G1.C1=failed G1.C1= G1.R1=failed G1.R1="), () => {
     expect output_of("{grid_49} --results results.csv") == """
       Layout: grids of 7 x 7
       Tests: 12 done, 1 due, 2 failed
