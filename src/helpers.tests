@@ -41,6 +41,13 @@ pub fn steps_in(output: Str) -> List<Step> {
   steps
 }
 
+// How often these steps list each sample.
+pub fn times_listed(steps: [Step]) -> Map<Int, Int> {
+  var counts = Map<Int, Int>()
+  for sample in steps.flat_map(step => step.samples) { counts.increment(sample) }
+  counts
+}
+
 fn trigger_in(cell: Str) -> Trigger {
   match cell.words().list() {
     ["always"] => :always

@@ -1,13 +1,10 @@
 // These tests run the real main on a simulated machine.
 import decimal
 import server/scenarios { CommandResult, run_command, write_file }
-import ./helpers { probability, steps_in }
-import ./model
-import ./sheet { Step }
 
-const example_rates: [u8] = embed "../examples/rates.csv"
+pub const example_rates: [u8] = embed "../examples/rates.csv"
 
-fn with_tool(scene: fn()) {
+pub fn with_tool(scene: fn()) {
   files: List<(Str, [u8])> = [
     ("rates.csv", example_rates),
     ("sparse.csv", "pool_size,false_negative,false_positive\n1,0.5%,0.2%\n7,1%,0.3%\n"),
@@ -17,114 +14,11 @@ fn with_tool(scene: fn()) {
   scenarios.run(main, autostart: false, files: files, scene)
 }
 
-const batch_of_380 = "--samples 380 --frequency 1.5% --rates rates.csv"
+pub const batch_of_380 = "--samples 380 --frequency 1.5% --rates rates.csv"
 
 // The name of the layout that a printed plan chooses.
-fn chosen_in(output: Str) -> Text {
+pub fn chosen_in(output: Str) -> Text {
   output.lines().filter_map(line => line.strip_prefix("Chosen: ")).join("")
-}
-
-test "the best layout of each kind is compared" with scenarios {
-  with_tool(() => {
-    run = run_command("{batch_of_380} --material 120 --portion 40 --max-miss-rate 4%")
-    expect (run.exit_code, run.stderr) == (0, "")
-    expect run.stdout.lines()[..14].join("\n") == """
-      Samples:   380, at a frequency of 1.5%
-      Carriers:  5.7 expected, of which at most 0.228 may be missed
-      Material:  enough for 3 tests of each sample
-
-      Layout                  Portions     Tests  Missed  Miss rate  False alarms  Alarm rate
-      individual tests               1  380.0000  0.0285    0.5000%        0.7486     0.2000%
-      simple pools of 9              2   90.9238  0.1698    2.9796%        0.0847     0.0226%
-      nested pools of 12 > 3         3   69.0340  0.2244    3.9369%        0.0216     0.0058%  chosen
-      grids of 10 x 10               3   90.4319  0.2242    3.9337%        0.0139     0.0037%
-
-      Chosen: nested pools of 12 > 3
-        expected tests:         69.0340
-        expected misses:        0.2244
-        expected false alarms:  0.0216
-      """
-  })
-}
-
-test "less material leaves fewer layouts" with scenarios {
-  with_tool(() => {
-    options = "{batch_of_380} --max-missed 9 --material"
-    expect chosen_in(output_of("{options} 0.3 --portion 0.1")).starts_with("nested")
-    expect chosen_in(output_of("{options} 119.9 --portion 40")) == "simple pools of 9"
-    expect chosen_in(output_of("{options} 1")) == "individual tests"
-    expect output_of("{options} 1").contains("There isn't enough material to pool")
-    expect output_of("{options} 2")
-      .contains("There isn't enough material for nested pools or grids")
-    expect run_command("{options} 39 --portion 40") == CommandResult {
-      exit_code: 1,
-      stderr: "poolplan: --material isn't enough for one --portion\n",
-    }
-  })
-}
-
-test "the stricter limit on misses applies" with scenarios {
-  with_tool(() => {
-    // Testing alone misses 0.5% of 5.7 carriers, and any pool misses more.
-    for limits in [
-      "--max-miss-rate 0.005",
-      "--max-missed 0.0285",
-      "--max-miss-rate 0.5% --max-missed 9",
-      "--max-miss-rate 100% --max-missed 0.0285",
-    ] {
-      expect chosen_in(output_of("{batch_of_380} --material 3 {limits}")) == "individual tests"
-    }
-  })
-}
-
-test "if every layout misses too many, none is chosen" with scenarios {
-  with_tool(() => {
-    run = run_command("{batch_of_380} --material 3 --max-miss-rate 0.49%")
-    expect (run.exit_code, run.stderr) == (1, "poolplan: no layout meets the limit on misses\n")
-    expect run.stdout.lines().size == 9
-    expect run.stdout.lines()[5..].all(line => line.ends_with("misses too many"))
-  })
-}
-
-test "--all lists every candidate" with scenarios {
-  with_tool(() => {
-    options = "--samples 4 --frequency 1% --rates rates.csv --material 3 --max-miss-rate 2% --all"
-    rows = run_command(options).stdout.split_text("\n\n").list()[1].lines()[1..]
-    expect rows.map(row => row.cut_text("  ").0) == [
-      "individual tests",
-      "simple pools of 2",
-      "simple pools of 3",
-      "simple pools of 4",
-      "nested pools of 3 > 2",
-      "nested pools of 4 > 2",
-      "nested pools of 4 > 3",
-      "grids of 2 x 2",
-      "grids of 2 x 3",
-    ]
-    expect rows.filter(row => row.ends_with("chosen")) == [rows[3]]
-    expect rows.filter(row => row.ends_with("misses too many")) == [rows[5], rows[6]]
-  })
-}
-
-test "--exact prints every digit" with scenarios {
-  with_tool(() => {
-    // The pool is positive with chance 0.99^2 * 0.002 + (1 - 0.99^2) * 0.99 = 0.0216612.
-    options = "--samples 2 --frequency 1% --rates rates.csv --material 2 --max-missed 1 --exact"
-    output = run_command(options).stdout
-    expect output.contains("expected tests:         1.0433224\n")
-    expect output.contains("expected misses:        0.000299\n")
-    expect output.contains("expected false alarms:  0.0000470448\n")
-  })
-}
-
-test "a rate among no samples is a dash" with scenarios {
-  with_tool(() => {
-    options = "--samples 1 --rates rates.csv --material 1 --max-missed 0.01"
-    expect run_command("{options} --frequency 0").stdout.lines()[5].words().list()[2..]
-      == ["1", "1.0000", "0.0000", "-", "0.0020", "0.2000%", "chosen"]
-    expect run_command("{options} --frequency 1").stdout.lines()[5].words().list()[2..]
-      == ["1", "1.0000", "0.0050", "0.5000%", "0.0000", "-", "chosen"]
-  })
 }
 
 // Returns the first line of the complaint.
@@ -187,102 +81,12 @@ test "a bad file of rates is refused, with the place" with scenarios {
   })
 }
 
-// How often these steps list each sample.
-fn times_listed(steps: [Step]) -> Map<Int, Int> {
-  var counts = Map<Int, Int>()
-  for sample in steps.flat_map(step => step.samples) { counts.increment(sample) }
-  counts
-}
-
-type Samples = Int where 1 <= it <= 150
-type Material = Int where 1 <= it <= 5
-type MissPercent = Int where 2 <= it <= 10
-type PerMille = Int where 0 <= it <= 150
-
-// A limit of this share of the carriers. At a frequency of 0, it has to be given as a number.
-fn limit_of(percent: MissPercent, frequency: PerMille) -> Text {
-  if frequency == 0 { "--max-missed 0" } else { "--max-miss-rate {percent}%" }
-}
-
-test "the printed sheet has every sample, and never more often than its material allows" (
-  samples: Samples,
-  frequency: PerMille,
-  material: Material,
-) with scenarios {
-  with_tool(() => {
-    options = "--samples {samples} --frequency 0.{frequency.zero_pad(3)} --material {material}"
-    output = run_command("{options} --rates rates.csv {limit_of(10, frequency)}").stdout
-    steps = steps_in(output)
-    all = times_listed(steps)
-    at_first = times_listed(steps.filter(step => step.trigger is :always))
-    alone = times_listed(steps.filter(step => step.action is :each_alone))
-    expect all.size == samples
-    for sample in 1..=samples {
-      expect at_first.has(sample)
-      expect alone.get(sample) == 1
-      expect all[sample] <= material
-    }
-  })
-}
-
-test "a grid is chosen when the cheaper nested pools miss too many" with scenarios {
-  with_tool(() => {
-    options = "--samples 100 --frequency 5% --rates rates.csv --material 3 --max-miss-rate"
-    expect chosen_in(output_of("{options} 10%")) == "nested pools of 20 > 4"
-    output = output_of("{options} 6%")
-    expect chosen_in(output) == "grids of 10 x 10"
-    counts = times_listed(steps_in(output))
-    expect counts.size == 100 and every sample in 1..=100 { counts.get(sample) == 3 }
-  })
-}
-
-// Works out what to expect from the printed sheet alone, and compares that with the printed
-// figures. Returns the chosen layout's name.
-fn expect_figures_fit_sheet(samples: Count, frequency: Str, rest: Str) -> Text {
-  options = "--samples {samples} --frequency {frequency} --rates rates.csv --exact {rest}"
-  output = run_command(options).stdout
-  rates = assay.parse(example_rates.utf8_lossy()) catch e { panic("{e}") }
-  batch = Batch { samples, frequency: probability(frequency), assay: rates }
-  expected = model.expected_from(steps_in(output), batch)
-  expect output.contains("expected tests:         {expected.tests}\n")
-  expect output.contains("expected misses:        {expected.missed}\n")
-  expect output.contains("expected false alarms:  {expected.false_alarms}\n")
-  chosen_in(output)
-}
-
-test "the printed figures are what to expect from the printed sheet" with scenarios {
-  set_time_limit(120s)
-  with_tool(() => {
-    expect expect_figures_fit_sheet(380, "1.5%", "--material 3 --max-miss-rate 4%")
-      == "nested pools of 12 > 3"
-    expect expect_figures_fit_sheet(380, "1.5%", "--material 2 --max-miss-rate 4%")
-      == "simple pools of 9"
-    expect expect_figures_fit_sheet(381, "0.2%", "--material 5 --max-miss-rate 30%")
-      == "nested pools of 32 > 16 > 8 > 4"
-    expect expect_figures_fit_sheet(109, "5%", "--material 3 --max-miss-rate 6%")
-      == "grids of 10 x 11"
-  })
-}
-
-test "the printed figures fit the printed sheet for any batch" (
-  samples: Samples,
-  frequency: PerMille,
-  material: Material,
-  miss_percent: MissPercent,
-) with scenarios {
-  set_time_limit(120s)
-  with_tool(() => {
-    rest = "--material {material} {limit_of(miss_percent, frequency)}"
-    _ = expect_figures_fit_sheet(samples, "0.{frequency.zero_pad(3)}", rest)
-  })
-}
-
 // The choice for these is nested pools of 9 > 3.
 const nested_26 =
   "--samples 26 --frequency 1.5% --rates rates.csv --material 120 --portion 40 --max-miss-rate 4%"
 
 // What a run that succeeds prints, without the last line's ending.
-fn output_of(arguments: Str) -> Text {
+pub fn output_of(arguments: Str) -> Text {
   run = run_command(arguments)
   expect (run.exit_code, run.stderr) == (0, "")
   expect run.stdout.ends_with("\n")
