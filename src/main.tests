@@ -1,5 +1,4 @@
 // These tests run the real main on a simulated machine.
-import decimal
 import server/scenarios { CommandResult, run_command, write_file }
 
 pub const example_rates: [u8] = embed "../examples/rates.csv"
@@ -22,67 +21,14 @@ pub fn chosen_in(output: Str) -> Text {
 }
 
 // Returns the first line of the complaint.
-fn refusal(arguments: Str) -> Text {
+pub fn refusal(arguments: Str) -> Text {
   run = run_command(arguments)
   expect (run.exit_code, run.stdout) == (2, "")
   run.stderr.lines()[0]
 }
 
-test "a bad option is refused" with scenarios {
-  with_tool(() => {
-    rest = "--rates rates.csv --material 3 --max-missed 1"
-    expect refusal("--samples 0 --frequency 1% {rest}").contains("from 1 up")
-    expect refusal("--samples 9 --frequency 2 {rest}").contains("--frequency")
-    expect refusal("--samples 9 --frequency 1% --portion 0 {rest}").contains("--portion")
-    expect refusal("{batch_of_380} --material 3 --max-missed 5%").contains("--max-missed")
-    expect refusal("{batch_of_380} --material 3")
-      == "poolplan: --max-miss-rate or --max-missed is needed (see --help)"
-  })
-}
-
-test "an option that's given twice is refused, so that neither value is ignored" with scenarios {
-  with_tool(() => {
-    options = "{batch_of_380} --material 2 --portion 1 --max-miss-rate 1% --max-missed 0.1"
-    for (name, value) in [
-      ("--max-miss-rate", "50%"),
-      ("--max-missed", "9"),
-      ("--material", "5"),
-      ("--portion", "0.1"),
-      ("--samples", "96"),
-      ("--frequency", "5%"),
-      ("--rates", "rates.csv"),
-    ] {
-      expect refusal("{options} {name} {value}") == "poolplan: {name} was given twice (see --help)"
-    }
-  })
-}
-
-test "a limit on the share of carriers missed is refused if none are expected" with scenarios {
-  with_tool(() => {
-    // Pools of 32 would miss 15% of any carriers, though that's 0 of the 0 that are expected.
-    options = "--samples 380 --rates rates.csv --material 3 --max-miss-rate 1%"
-    for rest in ["--frequency 0", "--frequency 0.00%", "--frequency 0 --max-missed 1"] {
-      expect refusal("{options} {rest}")
-        == "poolplan: --max-miss-rate needs a --frequency above 0, however small (see --help)"
-    }
-
-    expect chosen_in(output_of("{options} --frequency 0.0001%")) == "grids of 12 x 16"
-  })
-}
-
-test "a bad file of rates is refused, with the place" with scenarios {
-  with_tool(() => {
-    options = "--samples 9 --frequency 1% --material 3 --max-missed 1 --rates"
-    expect refusal("{options} absent.csv") == "poolplan: absent.csv: no such file or folder"
-    expect refusal("{options} twice.csv") == "poolplan: twice.csv: pool size 4 is listed twice"
-    expect refusal("{options} typo.csv")
-      == "poolplan: typo.csv: false_negative: must be from 0 to 1, "
-        + "such as 0.02, or a percentage, such as 2%, on line 3"
-  })
-}
-
 // The choice for these is nested pools of 9 > 3.
-const nested_26 =
+pub const nested_26 =
   "--samples 26 --frequency 1.5% --rates rates.csv --material 120 --portion 40 --max-miss-rate 4%"
 
 // What a run that succeeds prints, without the last line's ending.
@@ -116,15 +62,7 @@ test "with no acceptable layout, there's no screening to print" with scenarios {
   })
 }
 
-test "a screening is refused with --all or --exact" with scenarios {
-  (option, other) = (each("--worklist", "--results absent.csv"), each("--all", "--exact"))
-  with_tool(() => {
-    expect refusal("{nested_26} {option} {other}")
-      == "poolplan: {option.cut(' ').0} can't be given with --all or --exact (see --help)"
-  })
-}
-
-fn with_results(results: Str, scene: fn()) {
+pub fn with_results(results: Str, scene: fn()) {
   with_tool(() => {
     write_file("results.csv", results)
     scene()
@@ -242,43 +180,6 @@ test "a grid's samples wait for its last result, and a pool of one calls no carr
       Unexplained: G1.C4
       Due S92: 92
       """
-  })
-}
-
-test "a bad file of results is refused, with the row's test" with scenarios {
-  start = "test,samples,result\nP1,1 2 3 4 5 6 7 8 9,negative\nP2,10 11 12 13 14 15 16 17 18"
-  cases: List<(Text, Str)> = [
-    (
-      "{start},negative\nP3,19 20 21 22 23 24 25,negative\n",
-      "P3 has other samples than on the sheet (have the options changed?)",
-    ),
-    (
-      "{start},positive\nP2.2,13 14 15,negative\nS14,14,positive\n",
-      "S14 has a result, but the other results don't call for it",
-    ),
-    ("{start},\nP4,27 28,\n", `the test "P4" isn't on the sheet (have the options changed?)`),
-    ("{start},\nS3,3,\nS3,3,\n", "S3 is listed twice"),
-    ("{start},faint\n", "the result of P2 must be positive, negative, failed or empty"),
-    (
-      "{start},failed\nP2,10 11 12 13 14 15 16 17 18,failed\nP2,10 11 12 13 14 15 16 17 18,negative",
-      "P2 is listed more than twice",
-    ),
-    (
-      "{start},failed\nP2.1,10 11 12,negative\n",
-      "P2.1 has a result, but the other results don't call for it",
-    ),
-    ("{start},\nP1.2,4 5 6,failed\n", "P1.2 has a failed run, but the results don't call for it"),
-    ("test,result\n", "samples: there's no column with this name, on line 1"),
-    ("test,samples\nS3,3\n", "result: there's no column with this name, on line 1"),
-    ("", "test: there's no column with this name, on line 1"),
-  ]
-  options = nested_26 + each(" --results", " --worklist --results")
-  with_tool(() => {
-    expect refusal("{options} absent.csv") == "poolplan: absent.csv: no such file or folder"
-    for (results, message) in cases {
-      write_file("results.csv", results)
-      expect refusal("{options} results.csv") == "poolplan: results.csv: {message}"
-    }
   })
 }
 
@@ -424,113 +325,6 @@ test "a failed test is stuck if the material doesn't allow a repeat" with scenar
   })
 }
 
-fn expect_refused_for_quotes(arguments: Str, file: Str, line: Int) {
-  message = refusal(arguments)
-  expect message.starts_with("poolplan: {file}: ") and message.contains("quote")
-  expect "{message} ".contains(", on line {line} ")
-}
-
-test "ditto marks don't hide a result" with scenarios {
-  results = """
-    test,samples,result,note
-    P1,1 2 3 4 5 6 7 8 9,negative,kit A
-    P2,10 11 12 13 14 15 16 17 18,negative,"
-    P3,19 20 21 22 23 24 25 26,positive,"
-
-    """
-  with_results(results, () => {
-    expect_refused_for_quotes("{nested_26} --results results.csv", "results.csv", 3)
-  })
-}
-
-test "ditto marks don't hide a row of rates" with scenarios {
-  rates = """
-    pool_size,false_negative,false_positive,note
-    1,0.5%,0.2%,kit A
-    8,1.5%,0.3%,"
-    16,4%,0.4%,"
-
-    """
-  options = "--samples 380 --frequency 0.5% --rates noted.csv --material 3 --max-miss-rate 7%"
-  with_tool(() => {
-    write_file("noted.csv", rates)
-    expect_refused_for_quotes(options, "noted.csv", 3)
-  })
-}
-
-// What someone may type in a column of their own, and whether that's one cell on one line.
-table Note    | written: Str      | is_proper: Bool {
-  empty       | ""                | true
-  plain       | "kit A"           | true
-  quoted      | `"dry, 5"" tray"` | true
-  lone_quote  | `""""`            | true
-  ditto       | `"`               | false
-  opening     | `"faint`          | false
-  closing     | `tray 5"`         | false
-  doubled     | `"5""`            | false
-  extra_ditto | `dry,"`           | false
-  with_lf     | "\"one\ntwo\""    | false
-  with_crlf   | "\"one\r\ntwo\""  | false
-  with_cr     | "\"one\rtwo\""    | false
-}
-
-type LineEnd = lf | crlf | blank_line
-
-// Adds a note to each of the lines, and gives the command that file. It has to print what it does
-// without the notes, or else refuse the first line whose note isn't proper.
-fn expect_no_hidden_row(command: Str, lines: [Str], notes: [Note], line_end: LineEnd) {
-  ending = match line_end {
-    :lf => "\n"
-    :crlf => "\r\n"
-    :blank_line => "\n\n"
-  }
-
-  var text = "", bad_lines = List<Int>()
-  for at, line in lines {
-    if not notes[at].is_proper { bad_lines.push(text.count("\n") + 1) }
-    text.add("{line},{notes[at].written}{ending}")
-  }
-
-  write_file("plain.csv", lines.join("\n"))
-  write_file("noted.csv", text)
-  match bad_lines.first() {
-    some(line) => expect_refused_for_quotes("{command} noted.csv", "noted.csv", line)
-    none => expect output_of("{command} noted.csv") == output_of("{command} plain.csv")
-  }
-}
-
-type LineIndex = Int where 0 <= it <= 3
-
-test "whatever the notes, every row of either file is read, or the file is refused" (
-  placed: [(LineIndex, Note); 2],
-  line_end: LineEnd,
-) with scenarios {
-  var notes = [Note.plain; 4]
-  for (at, note) in placed { notes[at] = note }
-
-  // Each of these rows shows in the output.
-  rates = ["pool_size,false_negative,false_positive", "1,1%,1%", "2,2%,2%", "3,3%,3%"]
-  results = ["test,samples,result", "S1,1,negative", "S2,2,failed", "S3,3,positive"]
-  options = "--samples 3 --frequency 1% --max-missed 1"
-  with_tool(() => {
-    expect_no_hidden_row("{options} --material 2 --all --rates", rates, notes, line_end)
-    expect_no_hidden_row(
-      "{options} --material 1 --rates rates.csv --results",
-      results,
-      notes,
-      line_end,
-    )
-  })
-}
-
-test "a bad result is named ahead of a later row that has lost a comma" with scenarios {
-  results = "test,samples,result\nP1,1 2 3 4 5 6 7 8 9,maybe\nP2,10 11 12 13 14 15 16 17 18\n"
-  with_results(results, () => {
-    expect refusal("{nested_26} --results results.csv")
-      == "poolplan: results.csv: the result of P1 must be positive, negative, failed or empty"
-  })
-}
-
 test "a stuck test says if it has too little material, unless it has failed twice" with scenarios {
   results = [
     "test,samples,result,note",
@@ -640,59 +434,5 @@ test "of two repeats on the worklist, the first on the sheet gets the portion" w
       """
     next = output_of("{grid_49} --results results.csv --worklist")
     expect next.lines().filter(row => row.ends_with(",")) == ["G1.R1,1 2 3 4 5 6 7,"]
-  })
-}
-
-test "an amount that's too large is refused for that" with scenarios {
-  with_tool(() => {
-    options = "--samples 26 --frequency 1.5% --rates rates.csv --max-miss-rate 4%"
-    expect refusal("{options} --material 9999999999999")
-      == "poolplan: --material is too large (see --help)"
-    expect refusal("{options} --material 3 --portion=9999999999999")
-      == "poolplan: --portion is too large (see --help)"
-  })
-}
-
-test "an amount is accepted, or refused for a true reason, however it's written" with scenarios {
-  set_time_limit(120s)
-
-  // These count in ten-millionths, so the last digit is one place too many.
-  most = i128(Int.max_value()) * 10
-  numbers = [
-    0,
-    1,
-    10,
-    most - 10,
-    most - 1,
-    most,
-    most + 1,
-    most + 10,
-    most * 1_000_000,
-    -10,
-    -2 * most,
-  ]
-  (name, other) = each(("--material", "--portion"), ("--portion", "--material"))
-  with_tool(() => {
-    for number in numbers {
-      complaint = if number <= 0 {
-        ": must be more than 0"
-      } else if number > most {
-        " is too large"
-      } else if number % 10 != 0 {
-        " has to be a number with at most 6 decimal places"
-      } else {
-        ""
-      }
-
-      plain = decimal.text(number, 7)
-      options = "--samples 1 --frequency 1% --rates rates.csv --max-missed 1 {name}"
-      for value in [" {plain}", "={plain}00", " {number}e-7", " {decimal.text(number, 18)}E+11"] {
-        if complaint == "" {
-          expect output_of("{options}{value} {other} {plain}").contains("enough for 1 test of")
-        } else {
-          expect refusal("{options}{value} {other} 1") == "poolplan: {name}{complaint} (see --help)"
-        }
-      }
-    }
   })
 }
