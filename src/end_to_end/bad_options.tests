@@ -29,6 +29,10 @@ test "an option that's given twice is refused, so that neither value is ignored"
     ] {
       expect refusal("{options} {name} {value}") == "poolplan: {name} was given twice (see --help)"
     }
+
+    batch = "--samples 26 --frequency 1.5% --rates rates.csv"
+    expect refusal("{batch} --material 3 --max-miss-rate 4% --material 7")
+      == "poolplan: --material was given twice (see --help)"
   })
 }
 

@@ -74,6 +74,24 @@ test "the next worklist keeps the results, and adds the tests that they call for
   })
 }
 
+test "a spreadsheet's blank rows are skipped, even one with a note" with scenarios {
+  results = "\u{feff}test,samples,result,note\r\n"
+    + "P1,1 2 3 4 5 6 7 8 9,negative,\r\n"
+    + ",,,\r\n,,,second plate\r\n\r\n"
+    + "P3,19 20 21 22 23 24 25 26,positive,\r\n"
+  with_results(results, () => {
+    expect output_of("{nested_26} --results results.csv --worklist") == """
+      test,samples,result
+      P1,1 2 3 4 5 6 7 8 9,negative
+      P2,10 11 12 13 14 15 16 17 18,
+      P3,19 20 21 22 23 24 25 26,positive
+      P3.1,19 20 21,
+      P3.2,22 23 24,
+      P3.3,25 26,
+      """
+  })
+}
+
 test "a finished screening names the positive pools that have no carrier" with scenarios {
   results = """
     test,samples,result

@@ -230,3 +230,17 @@ test "of two repeats on the worklist, the first on the sheet gets the portion" w
     expect next.lines().filter(row => row.ends_with(",")) == ["G1.R1,1 2 3 4 5 6 7,"]
   })
 }
+
+test "a repeat that has been run has used the portion of one on the worklist" with scenarios {
+  with_results(grid_results(49, "G1.R1=failed G1.R1= G1.C1=failed G1.C1=negative"), () => {
+    expect output_of("{grid_49} --results results.csv") == """
+      Layout: grids of 7 x 7
+      Tests: 13 done, 0 due, 2 failed
+      Carriers: none
+      Clear: none
+      Waiting: 1-49
+      Unexplained: none
+      Stuck G1.R1: 1-7 (too little material)
+      """
+  })
+}
