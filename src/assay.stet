@@ -21,13 +21,13 @@ pub type Assay { pub readonly rows: List<Rates> } where rows.size > 0
     every i in 0..j { @rows[i].pool_size < @rows[j].pool_size }
   }
 
-pub type Problem = no_rows | repeated_size(Count)
+pub type Problem = no_rows | duplicate_size(Count)
 
 pub Problem is Shown {
   fn text(self) -> Text {
     match self {
       :no_rows => "there are no error rates in it"
-      :repeated_size(size) => "pool size {size} is listed twice"
+      :duplicate_size(size) => "pool size {size} is listed twice"
     }
   }
 }
@@ -46,7 +46,7 @@ fn from_rows(take rows: List<Rates>) -> Assay {
   rows.sort_by(row => row.pool_size)
   if rows.is_empty() { fail Problem.no_rows }
   for i in 1..rows.size {
-    if rows[i - 1].pool_size == rows[i].pool_size { fail Problem.repeated_size(rows[i].pool_size) }
+    if rows[i - 1].pool_size == rows[i].pool_size { fail Problem.duplicate_size(rows[i].pool_size) }
   }
 
   Assay { rows }

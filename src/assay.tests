@@ -30,7 +30,7 @@ test "a second byte-order mark is the header's fault" {
 
 test "rates that are missing or ambiguous are refused" {
   expect parse(header) fails Problem.no_rows
-  expect parse("{header}4,1%,1%\n2,0,0\n4,2%,1%\n") fails Problem.repeated_size(4)
+  expect parse("{header}4,1%,1%\n2,0,0\n4,2%,1%\n") fails Problem.duplicate_size(4)
   expect parse("{header}0,1%,1%\n") fails csv.RecordError { column: "pool_size", line: 2, .. }
   expect parse("{header}1,5,1%\n") fails csv.RecordError { column: "false_negative", line: 2, .. }
   expect parse("{header}1,1%,\n") fails csv.RecordError { column: "false_positive", line: 2, .. }

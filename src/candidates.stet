@@ -50,7 +50,7 @@ pub fn candidates(kind: Kind, batch: Batch, portions: Int) -> List<Layout> {
     :individual => [:pools([])]
     :simple => List.filled_by(largest - 1, i => Layout.pools([i + 2]))
     :nested | :grid if portions < 3 => []  // There may be millions, and none would be kept.
-    :nested => pairs(largest) + long_runs(largest)
+    :nested => pairs(largest) + long_chains(largest)
     :grid => grids(largest, batch.samples)
   }
 
@@ -88,17 +88,17 @@ fn pairs(largest: Count) -> List<Layout> {
 }
 
 // Three sizes or more, of which each divides the one before.
-fn long_runs(largest: Count) -> List<Layout> {
-  claim every layout: Layout { result.has(layout) == is_long_run(layout, largest) }
+fn long_chains(largest: Count) -> List<Layout> {
+  claim every layout: Layout { result.has(layout) == is_long_chain(layout, largest) }
 
   var layouts = List<Layout>()
   for first in 2..=largest {
-    runs = even_splits(first)
-    for at, sizes in runs {
+    chains = even_splits(first)
+    for at, sizes in chains {
       invariant every layout: Layout {
         layouts.has(layout)
-          == (is_long_run(layout, first - 1)
-            or (layout is :pools(run) and run.size > 2 and runs[..at].has(run)))
+          == (is_long_chain(layout, first - 1)
+            or (layout is :pools(chain) and chain.size > 2 and chains[..at].has(chain)))
       }
 
       if sizes.size > 2 { layouts.push(:pools(sizes)) }
@@ -108,36 +108,37 @@ fn long_runs(largest: Count) -> List<Layout> {
   layouts
 }
 
-// Every run of pool sizes that starts with `first`, and in which each divides the one before.
+// Every chain of pool sizes that starts with `first`, and in which each divides the one before.
 fn even_splits(first: Count) -> List<List<Count>> {
-  claim every run: List<Count> { result.has(run) == is_run_from(run, first) }
+  claim every chain: List<Count> { result.has(chain) == is_chain_from(chain, first) }
 
-  var runs: List<List<Count>> = [[first]]
+  var chains: List<List<Count>> = [[first]]
   for second in 2..=first / 2 {
-    invariant every run: List<Count> {
-      runs.has(run) == (is_run_from(run, first) and (run.size == 1 or run[1] < second))
+    invariant every chain: List<Count> {
+      chains.has(chain) == (is_chain_from(chain, first) and (chain.size == 1 or chain[1] < second))
     }
 
     if first % second != 0 { continue }
     rests = even_splits(second)
-    spec earlier = runs
+    spec earlier = chains
     for at, rest in rests {
-      invariant every run: List<Count> {
-        runs.has(run)
-          == (earlier.has(run) or (run.size > 1 and run[0] == first and rests[..at].has(run[1..])))
+      invariant every chain: List<Count> {
+        chains.has(chain)
+          == (earlier.has(chain)
+            or (chain.size > 1 and chain[0] == first and rests[..at].has(chain[1..])))
       }
 
-      runs.push(runs[0] + rest)
+      chains.push(chains[0] + rest)
     }
 
-    prove every run: List<Count> {
-      if run.size > 1 and run[0] == first {
-        (is_run_from(run, first) and run[1] == second) == is_run_from(run[1..], second)
+    prove every chain: List<Count> {
+      if chain.size > 1 and chain[0] == first {
+        (is_chain_from(chain, first) and chain[1] == second) == is_chain_from(chain[1..], second)
       }
     }
   }
 
-  runs
+  chains
 }
 
 // Every shape whose last row the batch reaches. A shape and its transpose are both here, since they

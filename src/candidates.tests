@@ -23,7 +23,7 @@ test "one sample can only be tested alone" {
   expect listed(each(:simple, :nested, :grid), 1, 8, 9).is_empty()
 }
 
-test "nested layouts are the pairs of sizes, and the longer runs that divide evenly" {
+test "nested layouts are the pairs of sizes, and the longer chains that divide evenly" {
   portions = each(3, 4, 5)
   var expected = List<Layout>()
   for bits in 0..(1 << 15) {

@@ -17,7 +17,7 @@ pub fn layout_name(layout: Layout) -> Text {
   }
 }
 
-// Repeats what was asked, so that a slip such as 0.5 for 0.5% is noticed.
+// Restates what was asked, so that a slip such as 0.5 for 0.5% is noticed.
 pub fn introduction(request: Request) -> Text {
   batch = request.batch
   """

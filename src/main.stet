@@ -123,7 +123,7 @@ fn request_for(options: Options, take assay: Assay) -> Request {
   Request { batch, portions, max_missed: max_missed(options, batch) }
 }
 
-fn report_for(options: Options, request: Request, plan: Plan) -> Text {
+fn plan_text(options: Options, request: Request, plan: Plan) -> Text {
   var sections: List<Text> = [
     comparison.introduction(request),
     comparison.table_of(request, plan, options.all),
@@ -142,7 +142,7 @@ fn print(text: Str) {
   }
 }
 
-fn run(options: Options) {
+fn execute(options: Options) {
   // The plan is made for what was asked, with the rates that were read.
   claim before plan.make(request) {
     is_as_asked(request, options)
@@ -181,7 +181,7 @@ fn run(options: Options) {
 
   made = plan.make(request)
   if not options.worklist and options.results is none {
-    print(report_for(options, request, made))
+    print(plan_text(options, request, made))
   } else if made.chosen is some(chosen) {
     so_far = read_screening(options.results, schedule.tests_in(made.steps), request.portions)
     if options.worklist {
@@ -216,7 +216,7 @@ fn main() -> u8 {
     return cli.report(with_true_reason(e))
   }
 
-  run(options) catch failure {
+  execute(options) catch failure {
     return io.report(failure.exit_code, "poolplan: {system.unquoted_line(failure.message)}")
   }
 

@@ -29,19 +29,19 @@ pub fn with_results(results: Str, scene: fn()) {
   })
 }
 
-// What a run that succeeds prints, without the last line's ending.
+// What a command that succeeds prints, without the last line's ending.
 pub fn output_of(arguments: Str) -> Text {
-  run = run_command(arguments)
-  expect (run.exit_code, run.stderr) == (0, "")
-  expect run.stdout.ends_with("\n")
-  run.stdout.trim_suffix("\n")
+  command = run_command(arguments)
+  expect (command.exit_code, command.stderr) == (0, "")
+  expect command.stdout.ends_with("\n")
+  command.stdout.trim_suffix("\n")
 }
 
 // Returns the first line of the complaint.
 pub fn refusal(arguments: Str) -> Text {
-  run = run_command(arguments)
-  expect (run.exit_code, run.stdout) == (2, "")
-  run.stderr.lines()[0]
+  command = run_command(arguments)
+  expect (command.exit_code, command.stdout) == (2, "")
+  command.stderr.lines()[0]
 }
 
 // The name of the layout that a printed plan chooses.

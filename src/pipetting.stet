@@ -37,7 +37,7 @@ fn round_text(steps: [Step]) -> Text {
 
   var rows: List<List<Text>> = [["When", "Test", "Samples"]]
   for step in steps {
-    rows.push([when(step.trigger), what(step), runs_in(step.samples).join(", ")])
+    rows.push([when(step.trigger), what(step), ranges_in(step.samples).join(", ")])
   }
 
   for line in unicode.format_table(rows, []).lines() { lines.push(line) }
@@ -59,14 +59,14 @@ fn what(step: Step) -> Text {
   }
 }
 
-// Writes each run of two or more consecutive samples as a range, and the others one by one.
-pub fn runs_in(samples: [Int]) -> List<Text> {
-  var runs = List<Text>(), start = 0
+// Writes two or more consecutive samples as a range, and the others one by one.
+pub fn ranges_in(samples: [Int]) -> List<Text> {
+  var ranges = List<Text>(), start = 0
   for at, sample in samples {
     if samples.get(at + 1) == sample + 1 { continue }
-    runs.push(if at == start { "{sample}" } else { "{samples[start]}-{sample}" })
+    ranges.push(if at == start { "{sample}" } else { "{samples[start]}-{sample}" })
     start = at + 1
   }
 
-  runs
+  ranges
 }

@@ -1,16 +1,16 @@
 // Words how far a screening has got.
 import ./comparison
 import ./layout { Layout }
-import ./pipetting { runs_in }
+import ./pipetting { ranges_in }
 import ./screening { Screening, Status, max_runs }
 
 pub fn report(layout: Layout, screening: Screening) -> Text {
   var text: Text = """
     Layout: {comparison.layout_name(layout)}
     Tests: {counts_of(screening)}
-    Carriers: {listed(runs_in(screening.samples_called(:carrier)))}
-    Clear: {listed(runs_in(screening.samples_called(:clear)))}
-    Waiting: {listed(runs_in(screening.samples_called(:waiting)))}
+    Carriers: {listed(ranges_in(screening.samples_called(:carrier)))}
+    Clear: {listed(ranges_in(screening.samples_called(:clear)))}
+    Waiting: {listed(ranges_in(screening.samples_called(:waiting)))}
     Unexplained: {listed(screening.unexplained())}
 
     """
@@ -19,7 +19,7 @@ pub fn report(layout: Layout, screening: Screening) -> Text {
       test = screening.tests[at]
       lacks_material = status is :stuck and screening.failures[at] < max_runs
       cause = if lacks_material { " (too little material)" } else { "" }
-      text.add("{label} {test.name()}: {listed(runs_in(test.samples()))}{cause}\n")
+      text.add("{label} {test.name()}: {listed(ranges_in(test.samples()))}{cause}\n")
     }
   }
 

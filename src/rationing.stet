@@ -3,7 +3,7 @@ part proofs/rationing
 
 import ./schedule { Test }
 import ./screening { Failures, Status, max_runs }
-import ./screening_rules { are_rationed, are_served_in_turn, needed_before, share_of, turn_of }
+import ./screening_rules { are_rationed, are_served_in_turn, needed_before, portions_for, turn_of }
 
 // How many portions are spoken for, by sample.
 type Bookings { portions: Map<Int, Int> = Map() }
@@ -39,8 +39,8 @@ pub fn hold_back(
   var booked = Bookings {}
   for at, test in tests {
     invariant every sample: Int {
-      booked.of(sample)
-        == range_list(0, at).sum(i => share_of(sample, tests[i], statuses[i], failures[i], false))
+      booked.of(sample) == range_list(0, at)
+        .sum(i => portions_for(sample, tests[i], statuses[i], failures[i], false))
     }
 
     // A test that hasn't been run keeps a portion, in case it's called for.
@@ -68,7 +68,7 @@ pub fn hold_back(
         }
       }
 
-      proof turn_changes_one_share(before, statuses, tests, failures, has_empty_row, at, turn)
+      proof turn_changes_one_booking(before, statuses, tests, failures, has_empty_row, at, turn)
       spec turn += 1
     }
   }

@@ -6,7 +6,7 @@ import ./schedule { Grid, Position, Test }
 import ./screening_rules {
   any_positive, are_called_for, are_in_order, are_rationed, are_served_in_turn, earns, fit_material,
   follow_runs, follow_sheet, is_in_positive, is_own, is_read, is_ruled_out, meets_when,
-  needed_before, points_to, pools_are_awaited, portions_needed, reads, share_of, turn_of,
+  needed_before, points_to, pools_are_awaited, portions_needed, reads, portions_for, turn_of,
 }
 
 pub type Outcome = positive | negative
@@ -160,7 +160,6 @@ fn status_of(at: Position, tests: [Test], results: [Outcome?], failures: Failure
 
 // In the sheet's order.
 pub fn Screening.positions_of(self, status: Status) -> List<Position> {
-  claim result.is_empty() == not @statuses.has(status)
   claim result == range_list(0, @tests.size).filter(at => @statuses[at] == status)
 
   var found = List<Position>()

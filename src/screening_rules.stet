@@ -194,7 +194,7 @@ pub spec fn turn_of(at: Int, has_empty_row: [Bool]) -> Int {
 }
 
 // How much of the sample one test takes. A due repeat doesn't count until it has had its turn.
-pub spec fn share_of(
+pub spec fn portions_for(
   sample: Int,
   test: Test,
   status: Status,
@@ -217,7 +217,7 @@ pub spec fn needed_before(
   require statuses.size == tests.size, failures.size == tests.size, has_empty_row.size == tests.size
 
   range_list(0, tests.size).sum(
-    i => share_of(sample, tests[i], statuses[i], failures[i], turn_of(i, has_empty_row) < turn)
+    i => portions_for(sample, tests[i], statuses[i], failures[i], turn_of(i, has_empty_row) < turn)
   )
 }
 

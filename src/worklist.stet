@@ -11,7 +11,7 @@ Row is csv.Csv
 
 pub type BadRow =
   | not_on_sheet(test: Text)
-  | repeated(test: Text)
+  | duplicate(test: Text)
   | third_row(test: Text)
   | other_samples(test: Text)
   | unknown_result(test: Text)
@@ -22,7 +22,7 @@ pub BadRow is Shown {
   fn text(self) -> Text {
     match self {
       :not_on_sheet(test) => "the test \"{test}\" isn't on the sheet {options_hint}"
-      :repeated(test) => "{test} is listed twice"
+      :duplicate(test) => "{test} is listed twice"
       :third_row(test) => "{test} is listed more than twice"
       :other_samples(test) => "{test} has other samples than on the sheet {options_hint}"
       :unknown_result(test) => "the result of {test} must be positive, negative, failed or empty"
@@ -181,7 +181,7 @@ fn from_rows(rows: [Row], take tests: List<Test>, portions: Int) -> Screening {
 
     at = positions.get(row.test) else fail BadRow.not_on_sheet(row.test)
     if failures[at] + Int(listed.has(at)) >= max_runs { fail BadRow.third_row(row.test) }
-    if listed.has(at) and not row.has_failed() { fail BadRow.repeated(row.test) }
+    if listed.has(at) and not row.has_failed() { fail BadRow.duplicate(row.test) }
     if not lists_exactly(row.samples, tests[at].samples()) { fail BadRow.other_samples(row.test) }
     if row.has_failed() {
       failures[at] += 1

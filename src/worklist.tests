@@ -29,7 +29,7 @@ test "a test that isn't on the sheet is refused" {
 
 test "a test that's listed twice is refused, if neither row says failed" {
   (first, second) = (each("", "positive"), each("", "positive", "negative"))
-  expect with_rows("P1,1 2 3,{first}\nP2,4 5,\nP1,3 2 1,{second}") fails BadRow.repeated("P1")
+  expect with_rows("P1,1 2 3,{first}\nP2,4 5,\nP1,3 2 1,{second}") fails BadRow.duplicate("P1")
 }
 
 test "samples that aren't exactly the test's are refused" {
@@ -68,7 +68,7 @@ table RowKind      | row: Str        | complaint: Str {
   good             | "S#,#,"         | ""
   not_called_for   | "S#,#,positive" | "S# has a result, but"
   unknown_test     | "X#,#,"         | `"X#" isn't on the sheet`
-  repeated         | "S1,1,"         | "S1 is listed twice"
+  duplicate        | "S1,1,"         | "S1 is listed twice"
   other_samples    | "S#,1,"         | "S# has other samples"
   unknown_result   | "S#,#,maybe"    | "the result of S# must be"
   too_few_cells    | "S#,#"          | "cells than the header, on line #"

@@ -5,9 +5,9 @@ import ../main { batch_of_380, chosen_in, output_of, with_tool }
 
 test "the best layout of each kind is compared" with scenarios {
   with_tool(() => {
-    run = run_command("{batch_of_380} --material 120 --portion 40 --max-miss-rate 4%")
-    expect (run.exit_code, run.stderr) == (0, "")
-    expect run.stdout.lines()[..14].join("\n") == """
+    command = run_command("{batch_of_380} --material 120 --portion 40 --max-miss-rate 4%")
+    expect (command.exit_code, command.stderr) == (0, "")
+    expect command.stdout.lines()[..14].join("\n") == """
       Samples:   380, at a frequency of 1.5%
       Carriers:  5.7 expected, of which at most 0.228 may be missed
       Material:  enough for 3 tests of each sample
@@ -69,10 +69,11 @@ test "a grid is chosen when the cheaper nested pools miss too many" with scenari
 
 test "if every layout misses too many, none is chosen" with scenarios {
   with_tool(() => {
-    run = run_command("{batch_of_380} --material 3 --max-miss-rate 0.49%")
-    expect (run.exit_code, run.stderr) == (1, "poolplan: no layout meets the limit on misses\n")
-    expect run.stdout.lines().size == 9
-    expect run.stdout.lines()[5..].all(line => line.ends_with("misses too many"))
+    command = run_command("{batch_of_380} --material 3 --max-miss-rate 0.49%")
+    expect (command.exit_code, command.stderr)
+      == (1, "poolplan: no layout meets the limit on misses\n")
+    expect command.stdout.lines().size == 9
+    expect command.stdout.lines()[5..].all(line => line.ends_with("misses too many"))
   })
 }
 

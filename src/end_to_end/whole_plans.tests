@@ -208,9 +208,10 @@ test "a plan with no acceptable layout ends after its table" with scenarios {
   options = "--samples 96 --frequency 2% --rates rates.csv --material 119.9 --portion 40"
     + " --max-miss-rate 0.4%"
   with_tool(() => {
-    run = run_command(options)
-    expect (run.exit_code, run.stderr) == (1, "poolplan: no layout meets the limit on misses\n")
-    expect run.stdout == """
+    command = run_command(options)
+    expect (command.exit_code, command.stderr)
+      == (1, "poolplan: no layout meets the limit on misses\n")
+    expect command.stdout == """
       Samples:   96, at a frequency of 2%
       Carriers:  1.92 expected, of which at most 0.00768 may be missed
       Material:  enough for 2 tests of each sample

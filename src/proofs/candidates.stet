@@ -5,15 +5,15 @@ spec fn is_pair(layout: Layout, largest: Int) -> Bool {
   layout is :pools(sizes) and sizes.size == 2 and 2 <= sizes[1] < sizes[0] <= largest
 }
 
-spec fn is_long_run(layout: Layout, largest: Int) -> Bool {
+spec fn is_long_chain(layout: Layout, largest: Int) -> Bool {
   layout is :pools(sizes) and sizes.size > 2 and sizes[0] <= largest and splits_evenly(sizes)
 }
 
-spec fn is_run_from(run: [Count], first: Int) -> Bool {
-  run.size > 0 and run[0] == first and splits_evenly(run)
+spec fn is_chain_from(chain: [Count], first: Int) -> Bool {
+  chain.size > 0 and chain[0] == first and splits_evenly(chain)
 }
 
-proof fn runs_only_shrink(sizes: [Count]) {
+proof fn chains_only_shrink(sizes: [Count]) {
   about splits_evenly(sizes)
   claim if splits_evenly(sizes) {
     every i in 0..sizes.size { sizes[i] <= sizes[0] }

@@ -46,7 +46,7 @@ spec fn Bookings.are_settled_before(
     }
 }
 
-proof fn turn_changes_one_share(
+proof fn turn_changes_one_booking(
   before: [Status],
   after: [Status],
   tests: [Test],
@@ -76,8 +76,20 @@ proof fn turn_changes_one_share(
   } by {
     sum_same(
       range_list(0, tests.size),
-      i => share_of(sample, tests[i], before[i], failures[i], turn_of(i, has_empty_row) < earlier),
-      i => share_of(sample, tests[i], after[i], failures[i], turn_of(i, has_empty_row) < earlier),
+      i => portions_for(
+        sample,
+        tests[i],
+        before[i],
+        failures[i],
+        turn_of(i, has_empty_row) < earlier,
+      ),
+      i => portions_for(
+        sample,
+        tests[i],
+        after[i],
+        failures[i],
+        turn_of(i, has_empty_row) < earlier,
+      ),
     )
   }
 
@@ -93,8 +105,14 @@ proof fn turn_changes_one_share(
     sum_differs_at(
       range_list(0, tests.size),
       at,
-      i => share_of(sample, tests[i], before[i], failures[i], turn_of(i, has_empty_row) < turn),
-      i => share_of(sample, tests[i], after[i], failures[i], turn_of(i, has_empty_row) < turn + 1),
+      i => portions_for(sample, tests[i], before[i], failures[i], turn_of(i, has_empty_row) < turn),
+      i => portions_for(
+        sample,
+        tests[i],
+        after[i],
+        failures[i],
+        turn_of(i, has_empty_row) < turn + 1,
+      ),
     )
   }
 }

@@ -50,7 +50,7 @@ proof fn listed_test_stays_due(now: Screening, next: Screening, at: Int) {
         <= portions_needed(sample, now.statuses, now.tests, now.failures)
     }
   } by {
-    sum_is_ahead(next.shares(sample, at), now.shares(sample, last_turn), at)
+    sum_is_ahead(next.portions_by_test(sample, at), now.portions_by_test(sample, last_turn), at)
   }
 }
 
@@ -71,14 +71,24 @@ proof fn stuck_test_stays_stuck(now: Screening, next: Screening, at: Int) {
         <= portions_needed(sample, next.statuses, next.tests, next.failures)
     }
   } by {
-    sum_is_ahead(now.shares(sample, last_turn), next.shares(sample, last_turn), at)
+    sum_is_ahead(
+      now.portions_by_test(sample, last_turn),
+      next.portions_by_test(sample, last_turn),
+      at,
+    )
   }
 }
 
 // The terms that `needed_before` adds up.
-spec fn Screening.shares(self, sample: Int, turn: Int) -> [Int] {
+spec fn Screening.portions_by_test(self, sample: Int, turn: Int) -> [Int] {
   range_list(0, @tests.size).map(
-    i => share_of(sample, @tests[i], @statuses[i], @failures[i], turn_of(i, @has_empty_row) < turn)
+    i => portions_for(
+      sample,
+      @tests[i],
+      @statuses[i],
+      @failures[i],
+      turn_of(i, @has_empty_row) < turn,
+    )
   )
 }
 
