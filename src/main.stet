@@ -63,9 +63,7 @@ fn read_assay(file: cli.File) -> Assay {
 
 fn read_screening(results: cli.File?, take tests: List<Test>, portions: Int) -> Screening {
   proved require are_in_order(tests), fit_material(tests, portions)
-  claim if succeeds {
-    identical(result.tests, old tests) and result.portions == portions
-  }
+  claim if succeeds { result.logbook.is_for(old tests, portions) }
 
   file = results else return Screening.start(tests, portions)
   text = read_text(file)
@@ -160,18 +158,19 @@ fn execute(options: Options) {
   // The calls are made by that plan's steps, whose tests are as screening.stet's lemmas require.
   claim before schedule.tests_in(steps) { last plan.make returned made and made.steps == steps }
   claim before progress.report(_, reported) {
-    pools_are_awaited(reported.tests) and every sample: Int {
-      reported.tests.count(test => is_own(test, sample)) == Int(1 <= sample <= options.samples)
+    pools_are_awaited(reported.logbook.tests) and every sample: Int {
+      reported.logbook.tests.count(test => is_own(test, sample))
+        == Int(1 <= sample <= options.samples)
     }
   }
 
   // Repeats are limited by the material on the command line.
   claim before progress.report(_, reported) {
-    reported.portions == material.portions_in(options.material, options.portion)
+    reported.logbook.portions == material.portions_in(options.material, options.portion)
   }
 
   claim before worklist.csv_for(listed) {
-    listed.portions == material.portions_in(options.material, options.portion)
+    listed.logbook.portions == material.portions_in(options.material, options.portion)
   }
 
   request = request_for(options, read_assay(options.rates))

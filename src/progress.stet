@@ -1,8 +1,9 @@
 // Words how far a screening has got.
 import ./comparison
 import ./layout { Layout }
+import ./logbook { max_runs }
 import ./pipetting { ranges_in }
-import ./screening { Screening, Status, max_runs }
+import ./screening { Screening, Status }
 
 pub fn report(layout: Layout, screening: Screening) -> Text {
   var text: Text = """
@@ -16,8 +17,8 @@ pub fn report(layout: Layout, screening: Screening) -> Text {
     """
   for (status, label) in [(Status.due, "Due"), (:stuck, "Stuck")] {
     for at in screening.positions_of(status) {
-      test = screening.tests[at]
-      lacks_material = status is :stuck and screening.failures[at] < max_runs
+      test = screening.logbook.tests[at]
+      lacks_material = status is :stuck and screening.logbook.records[at].failures < max_runs
       cause = if lacks_material { " (too little material)" } else { "" }
       text.add("{label} {test.name()}: {listed(ranges_in(test.samples()))}{cause}\n")
     }
@@ -29,7 +30,7 @@ pub fn report(layout: Layout, screening: Screening) -> Text {
 fn counts_of(screening: Screening) -> Text {
   done = screening.statuses.count(status => status is :done)
   due = screening.statuses.count(status => status is :due)
-  failed: Int = screening.failures.sum()
+  failed: Int = screening.logbook.records.sum(record => record.failures)
   var text = "{done} done, {due} due"
   if failed > 0 { text.add(", {failed} failed") }
   text

@@ -16,9 +16,14 @@ fn screening_of(
   portions: Int = plenty,
 ) -> Screening {
   tests = schedule.tests_in(sheet.steps_for(layout, samples))
-  results = tests.map(test => result_among(test.name(), positive, negative))
-  failures = tests.map(test => Failures(failed.words().list().count(name => name == test.name())))
-  Screening.new(tests, results, failures, List.filled(tests.size, false), portions)
+  var logbook = Logbook.blank(tests, portions)
+  for at, test in tests {
+    outcome = result_among(test.name(), positive, negative)
+    failures = failed.words().list().count(name => name == test.name())
+    logbook.set_record(at, Record { outcome, failures })
+  }
+
+  Screening.new(logbook)
 }
 
 fn result_among(name: Str, positive: Str, negative: Str) -> Outcome? {
@@ -27,7 +32,7 @@ fn result_among(name: Str, positive: Str, negative: Str) -> Outcome? {
 }
 
 fn Screening.names(self, status: Status) -> Text {
-  @positions_of(status).map(at => @tests[at].name()).join(" ")
+  @positions_of(status).map(at => @logbook.tests[at].name()).join(" ")
 }
 
 fn Screening.due_names(self) -> Text { @names(:due) }

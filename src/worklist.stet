@@ -1,8 +1,9 @@
 // The CSV that goes to the bench with a row for each run, and comes back with their results.
 import csv
 import ./csv_lines
+import ./logbook { Logbook, Outcome, Record, max_runs }
 import ./schedule { Position, Test }
-import ./screening { Failures, NotCalledFor, Outcome, Screening, max_runs }
+import ./screening { NotCalledFor, Screening }
 import ./screening_rules { are_in_order, fit_material }
 
 data Row { test: Text, samples: Text, result: Text }
@@ -33,7 +34,7 @@ pub BadRow is Shown {
 pub fn csv_for(screening: Screening) -> Text {
   var out = csv.Writer.for_programs(',', line_ending: :lf)
   out.write_header<Row>()
-  for at, test in screening.tests {
+  for at, test in screening.logbook.tests {
     if screening.statuses[at] is :not_called_for { continue }
 
     // A spreadsheet would turn a range into a date.
@@ -46,12 +47,13 @@ pub fn csv_for(screening: Screening) -> Text {
 
 // A test has a row for each failed run, and then one for its result or for the run that's due.
 fn result_cells(screening: Screening, at: Position) -> List<Text> {
-  require at < screening.tests.size
-  claim result.count(cell => cell == "failed") == screening.failures[at]
+  require at < screening.logbook.tests.size
+  claim result.count(cell => cell == "failed") == screening.logbook.records[at].failures
   claim result.count(cell => cell == "") == Int(screening.statuses[at] is :due)
 
-  var cells: List<Text> = List.filled(screening.failures[at], "failed")
-  if screening.results[at] is some(outcome) { cells.push(outcome.name) }
+  record = screening.logbook.records[at]
+  var cells: List<Text> = List.filled(record.failures, "failed")
+  if record.outcome is some(outcome) { cells.push(outcome.name) }
   if screening.statuses[at] is :due { cells.push("") }
   cells
 }
@@ -59,9 +61,7 @@ fn result_cells(screening: Screening, at: Position) -> List<Text> {
 // Reads a worklist that's filled in. Its rows and columns may be in any order.
 pub fn parse(text: Str, take tests: List<Test>, portions: Int) -> Screening {
   proved require are_in_order(tests), fit_material(tests, portions)
-  claim if succeeds {
-    identical(result.tests, old tests) and result.portions == portions
-  }
+  claim if succeeds { result.logbook.is_for(old tests, portions) }
 
   var rows = List<Row>()
   csv_lines.each_row<Row>(text, row => {
@@ -93,18 +93,12 @@ spec fn Row.says(self, outcome: Outcome?) -> Bool {
   }
 }
 
-spec fn Row.is_kept(
-  self,
-  test: Test,
-  outcome: Outcome?,
-  failures: Int,
-  has_empty_row: Bool,
-) -> Bool {
+spec fn Row.is_kept(self, test: Test, record: Record) -> Bool {
   @is_for(test)
     and if @says_failed() {
-      failures > 0
+      record.failures > 0
     } else {
-      @says(outcome) and has_empty_row == (outcome is none)
+      @says(record.outcome) and record.has_empty_row == (record.outcome is none)
     }
 }
 
@@ -114,28 +108,28 @@ spec fn lists(cell: Str, sample: Int) -> Bool {
 
 fn from_rows(rows: [Row], take tests: List<Test>, portions: Int) -> Screening {
   proved require are_in_order(tests), fit_material(tests, portions)
-  claim if succeeds {
-    identical(result.tests, old tests) and result.portions == portions
-  }
+  claim if succeeds { result.logbook.is_for(old tests, portions) }
 
   // Each result comes from a row that has its test's name and samples.
   claim if succeeds {
-    every at, test in result.tests {
-      result.results[at] is none or any row in rows { row.records(test, result.results[at]) }
+    every at, test in result.logbook.tests {
+      result.logbook.records[at].outcome is none
+        or any row in rows { row.records(test, result.logbook.records[at].outcome) }
     }
   }
 
   // So does each failed run.
   claim if succeeds {
-    every at, test in result.tests {
-      result.failures[at] <= rows.count(row => row.says_failed() and row.is_for(test))
+    every at, test in result.logbook.tests {
+      result.logbook.records[at].failures
+        <= rows.count(row => row.says_failed() and row.is_for(test))
     }
   }
 
   // And each empty row.
   claim if succeeds {
-    every at, test in result.tests {
-      if result.has_empty_row[at] {
+    every at, test in result.logbook.tests {
+      if result.logbook.records[at].has_empty_row {
         any row in rows { row.records(test, none) }
       }
     }
@@ -144,14 +138,12 @@ fn from_rows(rows: [Row], take tests: List<Test>, portions: Int) -> Screening {
   // No row is lost, whether it has a result, has a failed run or is empty.
   claim if succeeds {
     every row in rows {
-      any at, test in result.tests {
-        row.is_kept(test, result.results[at], result.failures[at], result.has_empty_row[at])
-      }
+      any at, test in result.logbook.tests { row.is_kept(test, result.logbook.records[at]) }
     }
   }
 
   claim if succeeds {
-    result.failures.sum() == rows.count(row => row.says_failed())
+    result.logbook.records.sum(record => record.failures) == rows.count(row => row.says_failed())
   }
 
   var positions = Map<Text, Position>()
@@ -161,40 +153,38 @@ fn from_rows(rows: [Row], take tests: List<Test>, portions: Int) -> Screening {
     positions[test.name()] = at
   }
 
-  var results: List<Outcome?> = List.filled(tests.size, none)
-  var failures: List<Failures> = List.filled(tests.size, 0)
-  var has_empty_row = List.filled(tests.size, false)
-  var listed = Set<Position>()  // the tests that have a row besides their failed ones
+  var logbook = Logbook.blank(tests, portions)
   for done, row in rows {
     invariant every earlier in rows[..done] {
-      any i, test in tests {
-        earlier.is_kept(test, results[i], failures[i], has_empty_row[i])
-          and (earlier.says_failed() or listed.has(i))
-      }
+      any i, test in logbook.tests { earlier.is_kept(test, logbook.records[i]) }
     }
 
-    invariant every i, test in tests {
-      failures[i] <= rows[..done].count(earlier => earlier.says_failed() and earlier.is_for(test))
+    invariant every i, test in logbook.tests {
+      logbook.records[i].failures
+        <= rows[..done].count(earlier => earlier.says_failed() and earlier.is_for(test))
     }
 
-    invariant failures.sum() == rows[..done].count(earlier => earlier.says_failed())
+    invariant logbook.records.sum(record => record.failures)
+      == rows[..done].count(earlier => earlier.says_failed())
 
     at = positions.get(row.test) else fail BadRow.not_on_sheet(row.test)
-    if failures[at] + Int(listed.has(at)) >= max_runs { fail BadRow.third_row(row.test) }
-    if listed.has(at) and not row.has_failed() { fail BadRow.duplicate(row.test) }
-    if not lists_exactly(row.samples, tests[at].samples()) { fail BadRow.other_samples(row.test) }
-    if row.has_failed() {
-      failures[at] += 1
-      continue
-    }
-
-    listed.add(at)
-    results[at] = row.outcome()
-    has_empty_row[at] = results[at] is none
-    prove row.records(tests[at], results[at])
+    logbook.set_record(at, with_row(logbook.records[at], row, logbook.tests[at]))
   }
 
-  Screening.new(tests, results, failures, has_empty_row, portions)
+  Screening.new(logbook)
+}
+
+// Checks one of a test's rows, and adds it to what the earlier ones have recorded.
+fn with_row(record: Record, row: Row, test: Test) -> Record {
+  // Besides its failed runs, a test has at most one row, which has its result or is empty.
+  has_last_row = record.outcome is not none or record.has_empty_row
+  if record.failures + Int(has_last_row) >= max_runs { fail BadRow.third_row(row.test) }
+  if has_last_row and not row.has_failed() { fail BadRow.duplicate(row.test) }
+  if not lists_exactly(row.samples, test.samples()) { fail BadRow.other_samples(row.test) }
+  if row.has_failed() { return Record { ..record, failures: record.failures + 1 } }
+
+  outcome = row.outcome()
+  Record { ..record, outcome, has_empty_row: outcome is none }
 }
 
 // Whether the cell has each of these samples once, in any order, and nothing else.

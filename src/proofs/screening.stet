@@ -1,53 +1,53 @@
 // The lemmas behind screening.stet's claims. Each induction follows a chain of pools.
 part of screening
 
-proof fn ruled_out_is_not_done(at: Int, tests: [Test], results: [Outcome?]) {
-  require follow_sheet(tests, results), 0 <= at < tests.size
-  claim if is_ruled_out(at, tests, results) {
-    results[at] is none and not meets_when(tests[at], tests, results)
+proof fn ruled_out_is_not_done(at: Int, logbook: Logbook) {
+  require follows_sheet(logbook), 0 <= at < logbook.tests.size
+  claim if is_ruled_out(at, logbook) {
+    logbook.records[at].outcome is none and not meets_when(logbook.tests[at], logbook)
   }
 
   decreases at
 
-  if tests[at].when is :positive(pool) and pool < at { ruled_out_is_not_done(pool, tests, results) }
+  if logbook.tests[at].when is :positive(pool) and pool < at {
+    ruled_out_is_not_done(pool, logbook)
+  }
 }
 
-proof fn stays_ruled_out(at: Int, tests: [Test], earlier: [Outcome?], later: [Outcome?]) {
-  require 0 <= at < tests.size, earlier.size == tests.size, later.size == tests.size
-  require every i in 0..tests.size { earlier[i] is none or later[i] == earlier[i] }
-  claim if is_ruled_out(at, tests, earlier) { is_ruled_out(at, tests, later) }
+proof fn stays_ruled_out(at: Int, earlier: Screening, later: Screening) {
+  require later.continues(earlier), 0 <= at < earlier.logbook.tests.size
+  claim if is_ruled_out(at, earlier.logbook) { is_ruled_out(at, later.logbook) }
   decreases at
 
-  if tests[at].when is :positive(pool) and pool < at {
-    stays_ruled_out(pool, tests, earlier, later)
+  if earlier.logbook.tests[at].when is :positive(pool) and pool < at {
+    stays_ruled_out(pool, earlier, later)
   }
 }
 
 proof fn keeps_sample_waiting(at: Int, screening: Screening) {
-  require pools_are_awaited(screening.tests), 0 <= at < screening.tests.size
-  require earns(:waiting, at, screening.tests, screening.results)
+  require pools_are_awaited(screening.logbook.tests), 0 <= at < screening.logbook.tests.size
+  require earns(:waiting, at, screening.logbook)
   claim any sample: Int { screening.gives(:waiting, sample) }
-  decreases screening.tests.size - at
+  decreases screening.logbook.tests.size - at
 
-  if screening.tests[at].subject is :own(sample) {
+  if screening.logbook.tests[at].subject is :own(sample) {
     prove screening.gives(:waiting, sample)
-  } else if screening.tests.find_where(test => reads(test, at)) is some(next) {
+  } else if screening.logbook.tests.find_where(test => reads(test, at)) is some(next) {
     keeps_sample_waiting(next, screening)
   }
 }
 
 proof fn listed_test_stays_due(now: Screening, next: Screening, at: Int) {
-  require next.is_next_worklist_of(now), 0 <= at < now.tests.size, now.statuses[at] is :due
+  require next.is_next_worklist_of(now), 0 <= at < now.logbook.tests.size, now.statuses[at] is :due
   claim next.statuses[at] is :due
 
   prove next.statuses[at] is :due | :stuck
 
-  last_turn = 2 * now.tests.size
+  last_turn = 2 * now.logbook.tests.size
   prove every sample: Int {
-    if now.tests[at].has(sample) {
-      needed_before(at, sample, next.statuses, next.tests, next.failures, next.has_empty_row)
-          + now.failures[at]
-        <= portions_needed(sample, now.statuses, now.tests, now.failures)
+    if now.logbook.tests[at].has(sample) {
+      needed_before(at, sample, next.statuses, next.logbook) + now.logbook.records[at].failures
+        <= portions_needed(sample, now.statuses, now.logbook)
     }
   } by {
     sum_is_ahead(next.portions_by_test(sample, at), now.portions_by_test(sample, last_turn), at)
@@ -55,7 +55,9 @@ proof fn listed_test_stays_due(now: Screening, next: Screening, at: Int) {
 }
 
 proof fn stuck_test_stays_stuck(now: Screening, next: Screening, at: Int) {
-  require next.is_next_worklist_of(now), 0 <= at < now.tests.size, now.statuses[at] is :stuck
+  require next.is_next_worklist_of(now),
+    0 <= at < now.logbook.tests.size,
+    now.statuses[at] is :stuck
   require every i, status in now.statuses {
     if status is :due { next.statuses[i] is :due }
   }
@@ -64,11 +66,11 @@ proof fn stuck_test_stays_stuck(now: Screening, next: Screening, at: Int) {
 
   prove next.statuses[at] is :due | :stuck
 
-  last_turn = 2 * now.tests.size
+  last_turn = 2 * now.logbook.tests.size
   prove every sample: Int {
-    if now.tests[at].has(sample) and next.statuses[at] is :due {
-      portions_needed(sample, now.statuses, now.tests, now.failures) + now.failures[at]
-        <= portions_needed(sample, next.statuses, next.tests, next.failures)
+    if now.logbook.tests[at].has(sample) and next.statuses[at] is :due {
+      portions_needed(sample, now.statuses, now.logbook) + now.logbook.records[at].failures
+        <= portions_needed(sample, next.statuses, next.logbook)
     }
   } by {
     sum_is_ahead(
@@ -81,13 +83,13 @@ proof fn stuck_test_stays_stuck(now: Screening, next: Screening, at: Int) {
 
 // The terms that `needed_before` adds up.
 spec fn Screening.portions_by_test(self, sample: Int, turn: Int) -> [Int] {
-  range_list(0, @tests.size).map(
+  range_list(0, @logbook.tests.size).map(
     i => portions_for(
       sample,
-      @tests[i],
+      @logbook.tests[i],
       @statuses[i],
-      @failures[i],
-      turn_of(i, @has_empty_row) < turn,
+      @logbook.records[i].failures,
+      turn_of(i, @logbook) < turn,
     )
   )
 }
