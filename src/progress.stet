@@ -1,7 +1,6 @@
 // Words how far a screening has got.
 import ./comparison
 import ./layout { Layout }
-import ./logbook { max_runs }
 import ./pipetting { ranges_in }
 import ./screening { Screening, Status }
 
@@ -15,16 +14,21 @@ pub fn report(layout: Layout, screening: Screening) -> Text {
     Unexplained: {listed(screening.unexplained())}
 
     """
-  for (status, label) in [(Status.due, "Due"), (:stuck, "Stuck")] {
-    for at in screening.positions_of(status) {
+  due = screening.positions_where(status => status is :due)
+  stuck = screening.positions_where(status => status is :stuck(_))
+  for (label, positions) in [("Due", due), ("Stuck", stuck)] {
+    for at in positions {
       test = screening.logbook.tests[at]
-      lacks_material = status is :stuck and screening.logbook.records[at].failures < max_runs
-      cause = if lacks_material { " (too little material)" } else { "" }
-      text.add("{label} {test.name()}: {listed(ranges_in(test.samples()))}{cause}\n")
+      remark = remark_on(screening.statuses[at])
+      text.add("{label} {test.name()}: {listed(ranges_in(test.samples()))}{remark}\n")
     }
   }
 
   text
+}
+
+fn remark_on(status: Status) -> Str {
+  if status is :stuck(:too_little_material) { " (too little material)" } else { "" }
 }
 
 fn counts_of(screening: Screening) -> Text {

@@ -24,9 +24,8 @@ fn Bookings.add(edit self, test: Test, runs: Int) {
 pub fn hold_back(edit statuses: List<Status>, logbook: Logbook) {
   require statuses.size == logbook.tests.size
   proved require every at, status in statuses {
-    if status is :due | :stuck {
-      (status is :stuck) == (logbook.records[at].failures == max_runs)
-    }
+    status is not :stuck(:too_little_material)
+      and if status is :due { logbook.records[at].failures < max_runs }
   }
 
   claim are_rationed(statuses, logbook)
@@ -62,7 +61,7 @@ pub fn hold_back(edit statuses: List<Status>, logbook: Logbook) {
         if test.samples().all(sample => booked.of(sample) + repeats <= logbook.portions) {
           booked.add(test, repeats)
         } else {
-          statuses[at] = :stuck
+          statuses[at] = :stuck(:too_little_material)
         }
       }
 

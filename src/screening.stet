@@ -15,9 +15,10 @@ pub type Need = called_for | ruled_out | undecided
 
 pub type Call = carrier | clear | waiting
 
-// A stuck test is called for and has no result, but is left to be dealt with by hand. Either it
-// has failed twice, or there's too little material for it.
-pub type Status = not_called_for | done | due | stuck
+// A stuck test is called for and has no result, but is left to be dealt with by hand.
+pub type Status = not_called_for | done | due | stuck(Cause)
+
+pub type Cause = failed_twice | too_little_material
 
 pub type Screening {
   pub readonly logbook: Logbook,
@@ -27,13 +28,17 @@ pub type Screening {
   claim follow_runs(@statuses, @logbook)
   claim are_rationed(@statuses, @logbook)
   claim are_served_in_turn(@statuses, @logbook)
-  claim if @statuses.has(:stuck) { @logbook.records.any(record => record.failures > 0) }
+  claim if @statuses.any(status => status is :stuck(_)) {
+    @logbook.records.any(record => record.failures > 0)
+  }
 
 pub spec fn Screening.gives(self, call: Call, sample: Int) -> Bool {
   any at, test in @logbook.tests { is_own(test, sample) and earns(call, at, @logbook) }
 }
 
-pub spec fn Screening.has_open_test(self) -> Bool { @statuses.has(:due) or @statuses.has(:stuck) }
+pub spec fn Screening.has_open_test(self) -> Bool {
+  @statuses.has(:due) or @statuses.any(status => status is :stuck(_))
+}
 
 // It has the same tests as the earlier screening, and all of its results.
 pub spec fn Screening.continues(self, earlier: Screening) -> Bool {
@@ -92,7 +97,9 @@ fn statuses_of(logbook: Logbook) -> List<Status> {
   claim follow_runs(result, logbook)
   claim are_rationed(result, logbook)
   claim are_served_in_turn(result, logbook)
-  claim if result.has(:stuck) { logbook.records.any(record => record.failures > 0) }
+  claim if result.any(status => status is :stuck(_)) {
+    logbook.records.any(record => record.failures > 0)
+  }
 
   var statuses = List.filled_by(logbook.tests.size, at => status_of(at, logbook))
 
@@ -112,16 +119,16 @@ fn status_of(at: Position, logbook: Logbook) -> Status {
   proof ruled_out_is_not_done(at, logbook)
   if logbook.records[at].outcome is not none { return :done }
   if need_of(at, logbook) is not :called_for { return :not_called_for }
-  if logbook.records[at].failures < max_runs { :due } else { :stuck }
+  if logbook.records[at].failures < max_runs { :due } else { :stuck(:failed_twice) }
 }
 
 // In the sheet's order.
-pub fn Screening.positions_of(self, status: Status) -> List<Position> {
-  claim result == range_list(0, @logbook.tests.size).filter(at => @statuses[at] == status)
+pub fn Screening.positions_where(self, matches: pure fn(Status) -> Bool) -> List<Position> {
+  claim result == range_list(0, @logbook.tests.size).filter(at => matches(@statuses[at]))
 
   var found = List<Position>()
   for at in 0..@logbook.tests.size {
-    if @statuses[at] == status { found.push(at) }
+    if matches(@statuses[at]) { found.push(at) }
   }
 
   found
@@ -267,7 +274,7 @@ pub proof fn next_worklist_keeps_statuses(now: Screening, next: Screening) {
   }
 
   prove every at, status in now.statuses {
-    if status is :stuck { next.statuses[at] is :stuck }
+    if status is :stuck(_) { next.statuses[at] is :stuck(_) }
   } by {
     stuck_test_stays_stuck(now, next, at)
   }

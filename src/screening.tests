@@ -31,11 +31,13 @@ fn result_among(name: Str, positive: Str, negative: Str) -> Outcome? {
   if negative.words().has(name) { :negative } else { none }
 }
 
-fn Screening.names(self, status: Status) -> Text {
-  @positions_of(status).map(at => @logbook.tests[at].name()).join(" ")
+fn Screening.names_where(self, matches: pure fn(Status) -> Bool) -> Text {
+  @positions_where(matches).map(at => @logbook.tests[at].name()).join(" ")
 }
 
-fn Screening.due_names(self) -> Text { @names(:due) }
+fn Screening.due_names(self) -> Text { @names_where(status => status is :due) }
+
+fn Screening.stuck_names(self) -> Text { @names_where(status => status is :stuck(_)) }
 
 fn nested(positive: Str, negative: Str, failed: Str = "", portions: Int = plenty) -> Screening {
   screening_of(:pools([5, 2]), 7, positive, negative, failed, portions)
@@ -109,7 +111,7 @@ test "a positive pool is unexplained once all of its samples are clear" {
   expect screening_of(:grid(2, 2), 3, "G1.R2", "G1.R1 G1.C1 G1.C2 S3").unexplained() == ["G1.R2"]
 }
 
-fn Screening.due_and_stuck(self) -> (Text, Text) { (@names(:due), @names(:stuck)) }
+fn Screening.due_and_stuck(self) -> (Text, Text) { (@due_names(), @stuck_names()) }
 
 test "a test that fails is due again, and is stuck if it fails twice" {
   expect nested("", "", failed: "P1").due_and_stuck() == ("P1 P2", "")
@@ -146,11 +148,11 @@ test "an earlier repeat has used up its samples' spare portion" {
 }
 
 test "a row and a column can't both have a sample's one spare portion" {
-  expect grids("", "", failed: "G1.R1 G1.C2", portions: 3).names(:stuck) == "G1.R1 G1.C2"
-  expect grids("", "", failed: "G1.R1 G1.C2", portions: 4).names(:stuck) == "G1.C2"
-  expect grids("", "", failed: "G1.R1 G1.C2", portions: 5).names(:stuck) == ""
-  expect grids("", "G1.C2", failed: "G1.R1 G1.C2", portions: 4).names(:stuck) == "G1.R1"
-  expect grids("", "", failed: "G1.R1 G1.R2 G2.C2", portions: 4).names(:stuck) == ""
+  expect grids("", "", failed: "G1.R1 G1.C2", portions: 3).stuck_names() == "G1.R1 G1.C2"
+  expect grids("", "", failed: "G1.R1 G1.C2", portions: 4).stuck_names() == "G1.C2"
+  expect grids("", "", failed: "G1.R1 G1.C2", portions: 5).stuck_names() == ""
+  expect grids("", "G1.C2", failed: "G1.R1 G1.C2", portions: 4).stuck_names() == "G1.R1"
+  expect grids("", "", failed: "G1.R1 G1.R2 G2.C2", portions: 4).stuck_names() == ""
 }
 
 test "a repeat that had no portion to spare still counts, and leaves the later tests short" {

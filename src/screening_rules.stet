@@ -85,7 +85,7 @@ pub spec fn follows_sheet(logbook: Logbook) -> Bool {
 }
 
 // A test is due or stuck exactly when it's called for and has no result. It's never due a third
-// time.
+// time, and is said to have failed twice just when it has.
 pub spec fn follow_runs(statuses: [Status], logbook: Logbook) -> Bool {
   statuses.size == logbook.tests.size and every at, test in logbook.tests {
     record = logbook.records[at]
@@ -93,7 +93,9 @@ pub spec fn follow_runs(statuses: [Status], logbook: Logbook) -> Bool {
       :not_called_for => not meets_when(test, logbook)
       :done => record.outcome is not none
       :due => record.outcome is none and meets_when(test, logbook) and record.failures < 2
-      :stuck => record.outcome is none and meets_when(test, logbook)
+      :stuck(cause) => record.outcome is none
+        and meets_when(test, logbook)
+        and (cause is :failed_twice) == (record.failures == 2)
     }
   }
 }
@@ -131,7 +133,7 @@ pub spec fn fit_material(tests: [Test], portions: Int) -> Bool {
 pub spec fn runs_needed(status: Status, failures: Int) -> Int {
   match status {
     :done | :due => failures + 1
-    :not_called_for | :stuck => max(failures, 1)
+    :not_called_for | :stuck(_) => max(failures, 1)
   }
 }
 
@@ -146,8 +148,8 @@ pub spec fn portions_needed(sample: Int, statuses: [Status], logbook: Logbook) -
   })
 }
 
-// A due test leaves each of its samples enough to finish the sheet. A test is only stuck if it has
-// failed twice, or wouldn't leave enough.
+// A due test leaves each of its samples enough to finish the sheet. A test is only stuck for too
+// little material if it wouldn't leave enough.
 pub spec fn are_rationed(statuses: [Status], logbook: Logbook) -> Bool {
   statuses.size == logbook.tests.size and every at, test in logbook.tests {
     match statuses[at] {
@@ -156,12 +158,12 @@ pub spec fn are_rationed(statuses: [Status], logbook: Logbook) -> Bool {
           portions_needed(sample, statuses, logbook) <= logbook.portions
         }
       }
-      :stuck => logbook.records[at].failures == 2 or any sample: Int {
+      :stuck(:too_little_material) => any sample: Int {
         test.has(sample)
           and portions_needed(sample, statuses, logbook) + logbook.records[at].failures
             > logbook.portions
       }
-      :not_called_for | :done => true
+      :not_called_for | :done | :stuck(:failed_twice) => true
     }
   }
 }
@@ -204,7 +206,7 @@ pub spec fn needed_before(turn: Int, sample: Int, statuses: [Status], logbook: L
 // No test is stuck because of a portion that went to a repeat with a later turn.
 pub spec fn are_served_in_turn(statuses: [Status], logbook: Logbook) -> Bool {
   statuses.size == logbook.tests.size and every at, test in logbook.tests {
-    if statuses[at] is :stuck and logbook.records[at].failures < 2 {
+    if statuses[at] is :stuck(:too_little_material) {
       any sample: Int {
         test.has(sample)
           and needed_before(turn_of(at, logbook), sample, statuses, logbook)

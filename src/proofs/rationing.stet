@@ -9,7 +9,8 @@ pub spec fn only_holds_back(
   turn: Int,
 ) -> Bool {
   after.size == before.size and logbook.tests.size == before.size and every at, status in before {
-    after[at] == status or (turn_of(at, logbook) < turn and status is :due and after[at] is :stuck)
+    after[at] == status
+      or (turn_of(at, logbook) < turn and status is :due and after[at] is :stuck(_))
   }
 }
 
@@ -26,7 +27,7 @@ spec fn Bookings.are_settled_before(self, turn: Int, statuses: [Status], logbook
         :due => every sample: Int {
           if test.has(sample) { @of(sample) <= logbook.portions }
         }
-        :stuck => logbook.records[at].failures == max_runs or any sample: Int {
+        :stuck(_) => logbook.records[at].failures == max_runs or any sample: Int {
           test.has(sample)
             and needed_before(own_turn, sample, statuses, logbook) + logbook.records[at].failures
               > logbook.portions
@@ -50,7 +51,7 @@ proof fn turn_changes_one_booking(
       or (i == at
         and turn_of(at, logbook) == turn
         and status is :due
-        and after[i] is :stuck
+        and after[i] is :stuck(_)
         and logbook.records[i].failures < max_runs)
   }
 

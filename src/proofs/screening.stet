@@ -41,7 +41,7 @@ proof fn listed_test_stays_due(now: Screening, next: Screening, at: Int) {
   require next.is_next_worklist_of(now), 0 <= at < now.logbook.tests.size, now.statuses[at] is :due
   claim next.statuses[at] is :due
 
-  prove next.statuses[at] is :due | :stuck
+  prove next.statuses[at] is :due | :stuck(_)
 
   last_turn = 2 * now.logbook.tests.size
   prove every sample: Int {
@@ -57,14 +57,14 @@ proof fn listed_test_stays_due(now: Screening, next: Screening, at: Int) {
 proof fn stuck_test_stays_stuck(now: Screening, next: Screening, at: Int) {
   require next.is_next_worklist_of(now),
     0 <= at < now.logbook.tests.size,
-    now.statuses[at] is :stuck
+    now.statuses[at] is :stuck(_)
   require every i, status in now.statuses {
     if status is :due { next.statuses[i] is :due }
   }
 
-  claim next.statuses[at] is :stuck
+  claim next.statuses[at] is :stuck(_)
 
-  prove next.statuses[at] is :due | :stuck
+  prove next.statuses[at] is :due | :stuck(_)
 
   last_turn = 2 * now.logbook.tests.size
   prove every sample: Int {
