@@ -2,9 +2,79 @@
 part proofs/rationing
 
 import ./logbook { Logbook, max_runs }
-import ./schedule { Test }
+import ./rationing_rules {
+  are_rationed, are_served_in_turn, goes_before, needed_before, portions_for, portions_needed,
+}
+import ./schedule { Position, Test }
 import ./screening { Status }
-import ./screening_rules { are_rationed, are_served_in_turn, needed_before, portions_for, turn_of }
+
+// Makes a due test stuck if one of its samples might then need more than it has.
+pub fn hold_back(edit statuses: List<Status>, logbook: Logbook) {
+  require statuses.size == logbook.tests.size
+  proved require every at, status in statuses {
+    status is not :stuck(:too_little_material)
+      and if status is :due { logbook.records[at].failures < max_runs }
+      and (status is :done) == (logbook.records[at].outcome is not none)
+  }
+
+  claim are_rationed(statuses, logbook)
+  claim are_served_in_turn(statuses, logbook)
+  claim only_holds_back(old statuses, statuses)
+
+  var booked = book_sheet(logbook)
+  queue = queue_of(statuses, logbook)
+  for turn, at in queue {
+    invariant only_holds_back(old statuses, statuses)
+    invariant every waiting in queue[turn..] { statuses[waiting] is :due }
+    invariant booked.are_settled(queue[..turn], statuses, logbook)
+
+    spec before = statuses
+    test = logbook.tests[at]
+    repeats = Int(logbook.records[at].failures > 0)
+    if test.samples().all(sample => booked.of(sample) + repeats <= logbook.portions) {
+      booked.add(test, repeats)
+    } else {
+      statuses[at] = :stuck(:too_little_material)
+    }
+
+    proof serving_changes_one_booking(at, queue[..turn], before, statuses, logbook)
+  }
+
+  prove every sample: Int {
+    booked.of(sample) == portions_needed(sample, statuses, logbook)
+  }
+}
+
+// Books every run so far. A test that hasn't been run keeps a portion, in case it's called for.
+fn book_sheet(logbook: Logbook) -> Bookings {
+  claim every sample: Int {
+    result.of(sample) == booked_for_sheet(logbook.tests.size, sample, logbook)
+  }
+
+  var booked = Bookings {}
+  for at, test in logbook.tests {
+    invariant every sample: Int { booked.of(sample) == booked_for_sheet(at, sample, logbook) }
+
+    booked.add(test, max(logbook.records[at].runs(), 1))
+  }
+
+  booked
+}
+
+// The due tests, in the order that they're served. Those with an empty row go first, since they
+// may be under way.
+fn queue_of(statuses: [Status], logbook: Logbook) -> List<Position> {
+  proved require statuses.size == logbook.tests.size
+  claim is_queue(result, statuses, logbook)
+
+  var with_empty_row = List<Position>(), others = List<Position>()
+  for at, record in logbook.records {
+    if statuses[at] is not :due { continue }
+    if record.has_empty_row { with_empty_row.push(at) } else { others.push(at) }
+  }
+
+  with_empty_row + others
+}
 
 // How many portions are spoken for, by sample.
 type Bookings { portions: Map<Int, Int> = Map() }
@@ -17,56 +87,4 @@ fn Bookings.add(edit self, test: Test, runs: Int) {
   }
 
   for sample in Set.of(test.samples()) { @portions[sample] = @of(sample) + runs }
-}
-
-// Makes a due test stuck if one of its samples might then need more than it has. Spare portions go
-// first to the repeats that have an empty row, since those may be under way.
-pub fn hold_back(edit statuses: List<Status>, logbook: Logbook) {
-  require statuses.size == logbook.tests.size
-  proved require every at, status in statuses {
-    status is not :stuck(:too_little_material)
-      and if status is :due { logbook.records[at].failures < max_runs }
-  }
-
-  claim are_rationed(statuses, logbook)
-  claim are_served_in_turn(statuses, logbook)
-  claim only_holds_back(old statuses, statuses, logbook, 2 * logbook.tests.size)
-
-  var booked = Bookings {}
-  for at, test in logbook.tests {
-    invariant every sample: Int {
-      booked.of(sample) == range_list(0, at).sum(
-        i => portions_for(sample, logbook.tests[i], statuses[i], logbook.records[i].failures, false)
-      )
-    }
-
-    // A test that hasn't been run keeps a portion, in case it's called for.
-    booked.add(test, max(logbook.records[at].failures + Int(statuses[at] is :done), 1))
-  }
-
-  spec var turn = 0
-  for pass, with_empty_row in [true, false] {
-    invariant turn == pass * logbook.tests.size
-    invariant only_holds_back(old statuses, statuses, logbook, turn)
-    invariant booked.are_settled_before(turn, statuses, logbook)
-
-    for at, test in logbook.tests {
-      invariant turn == pass * logbook.tests.size + at
-      invariant only_holds_back(old statuses, statuses, logbook, turn)
-      invariant booked.are_settled_before(turn, statuses, logbook)
-
-      spec before = statuses
-      if statuses[at] is :due and logbook.records[at].has_empty_row == with_empty_row {
-        repeats = Int(logbook.records[at].failures > 0)
-        if test.samples().all(sample => booked.of(sample) + repeats <= logbook.portions) {
-          booked.add(test, repeats)
-        } else {
-          statuses[at] = :stuck(:too_little_material)
-        }
-      }
-
-      proof turn_changes_one_booking(before, statuses, logbook, at, turn)
-      spec turn += 1
-    }
-  }
 }

@@ -3,11 +3,13 @@ part proofs/screening
 
 import ./logbook { Logbook, Outcome, Record, max_runs }
 import ./rationing
+import ./rationing_rules {
+  are_rationed, are_served_in_turn, goes_before, needed_before, portions_for, portions_needed,
+}
 import ./schedule { Grid, Position, Test }
 import ./screening_rules {
-  any_positive, are_in_order, are_rationed, are_served_in_turn, earns, fit_material, follow_runs,
-  follows_sheet, is_in_positive, is_own, is_read, is_ruled_out, meets_when, needed_before,
-  points_to, pools_are_awaited, portions_needed, reads, portions_for, turn_of,
+  any_positive, are_in_order, earns, fit_material, follow_runs, follows_sheet, is_in_positive,
+  is_own, is_read, is_ruled_out, meets_when, points_to, pools_are_awaited, reads,
 }
 
 // Whether the sheet asks for a test. It's undecided while that depends on results that aren't in.
@@ -253,7 +255,18 @@ pub proof fn further_results_keep_calls(earlier: Screening, later: Screening, ca
 // The two screenings may differ in their failed runs, but have the same results.
 pub proof fn failed_runs_change_no_call(one: Screening, other: Screening, call: Call, sample: Int) {
   require one.continues(other), other.continues(one)
-  claim one.samples_called(call).has(sample) == other.samples_called(call).has(sample)
+  claim if one.samples_called(call) returns ours and other.samples_called(call) returns theirs {
+    ours.has(sample) == theirs.has(sample)
+  }
+
+  prove every at in 0..one.logbook.tests.size {
+    is_ruled_out(at, one.logbook) == is_ruled_out(at, other.logbook)
+  } by {
+    stays_ruled_out(at, one, other)
+    stays_ruled_out(at, other, one)
+  }
+
+  prove one.gives(call, sample) == other.gives(call, sample)
 }
 
 // So the order in which the due tests are done makes no difference to which are called for.

@@ -128,91 +128,3 @@ pub spec fn earns(call: Call, at: Int, logbook: Logbook) -> Bool {
 pub spec fn fit_material(tests: [Test], portions: Int) -> Bool {
   every sample: Int { tests.count(test => test.has(sample)) <= portions }
 }
-
-// How often a test has been run or is due to be. One that's neither may still be run once.
-pub spec fn runs_needed(status: Status, failures: Int) -> Int {
-  match status {
-    :done | :due => failures + 1
-    :not_called_for | :stuck(_) => max(failures, 1)
-  }
-}
-
-// How many portions the sample gives in all, if every test is positive and no more of them fail.
-pub spec fn portions_needed(sample: Int, statuses: [Status], logbook: Logbook) -> Int {
-  require statuses.size == logbook.tests.size
-
-  range_list(0, logbook.tests.size).sum(at => if logbook.tests[at].has(sample) {
-    runs_needed(statuses[at], logbook.records[at].failures)
-  } else {
-    0
-  })
-}
-
-// A due test leaves each of its samples enough to finish the sheet. A test is only stuck for too
-// little material if it wouldn't leave enough.
-pub spec fn are_rationed(statuses: [Status], logbook: Logbook) -> Bool {
-  statuses.size == logbook.tests.size and every at, test in logbook.tests {
-    match statuses[at] {
-      :due => every sample: Int {
-        if test.has(sample) {
-          portions_needed(sample, statuses, logbook) <= logbook.portions
-        }
-      }
-      :stuck(:too_little_material) => any sample: Int {
-        test.has(sample)
-          and portions_needed(sample, statuses, logbook) + logbook.records[at].failures
-            > logbook.portions
-      }
-      :not_called_for | :done | :stuck(:failed_twice) => true
-    }
-  }
-}
-
-// Spare portions go first to the repeats that have an empty row and then to the others, each group
-// in the sheet's order.
-pub spec fn turn_of(at: Int, logbook: Logbook) -> Int {
-  require 0 <= at < logbook.tests.size
-
-  if logbook.records[at].has_empty_row { at } else { logbook.tests.size + at }
-}
-
-// How much of the sample one test takes. A due repeat doesn't count until it has had its turn.
-pub spec fn portions_for(
-  sample: Int,
-  test: Test,
-  status: Status,
-  failures: Int,
-  had_turn: Bool,
-) -> Int {
-  if not test.has(sample) { return 0 }
-  if status is :due and not had_turn { 1 } else { runs_needed(status, failures) }
-}
-
-// Like portions_needed, but without the repeats that are due at this turn or a later one.
-pub spec fn needed_before(turn: Int, sample: Int, statuses: [Status], logbook: Logbook) -> Int {
-  require statuses.size == logbook.tests.size
-
-  range_list(0, logbook.tests.size).sum(
-    i => portions_for(
-      sample,
-      logbook.tests[i],
-      statuses[i],
-      logbook.records[i].failures,
-      turn_of(i, logbook) < turn,
-    )
-  )
-}
-
-// No test is stuck because of a portion that went to a repeat with a later turn.
-pub spec fn are_served_in_turn(statuses: [Status], logbook: Logbook) -> Bool {
-  statuses.size == logbook.tests.size and every at, test in logbook.tests {
-    if statuses[at] is :stuck(:too_little_material) {
-      any sample: Int {
-        test.has(sample)
-          and needed_before(turn_of(at, logbook), sample, statuses, logbook)
-              + logbook.records[at].failures
-            > logbook.portions
-      }
-    }
-  }
-}

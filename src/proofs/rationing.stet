@@ -1,111 +1,114 @@
 // What rationing.stet's loops know of the portions that they've booked so far.
 part of rationing
 
-// The only change is that some due tests, whose turns are before this one, have become stuck.
-pub spec fn only_holds_back(
-  before: [Status],
-  after: [Status],
-  logbook: Logbook,
-  turn: Int,
-) -> Bool {
-  after.size == before.size and logbook.tests.size == before.size and every at, status in before {
-    after[at] == status
-      or (turn_of(at, logbook) < turn and status is :due and after[at] is :stuck(_))
+// The only change is that some due tests have become stuck.
+pub spec fn only_holds_back(before: [Status], after: [Status]) -> Bool {
+  after.size == before.size and every at, status in before {
+    after[at] == status or (status is :due and after[at] is :stuck(:too_little_material))
   }
 }
 
-// The tests whose turns are before this one are booked, and each is due or stuck with good cause.
-spec fn Bookings.are_settled_before(self, turn: Int, statuses: [Status], logbook: Logbook) -> Bool {
+// It has just the due tests, and each goes before the later ones.
+spec fn is_queue(queue: [Position], statuses: [Status], logbook: Logbook) -> Bool {
+  require statuses.size == logbook.tests.size
+
+  (every at in queue { at < statuses.size and statuses[at] is :due })
+    and (every at, status in statuses { status is not :due or queue.has(at) })
+    and every later in 0..queue.size {
+      every earlier in 0..later { goes_before(queue[earlier], queue[later], logbook) }
+    }
+}
+
+// What the tests before `end` take of the sample, without their due repeats.
+spec fn booked_for_sheet(end: Int, sample: Int, logbook: Logbook) -> Int {
+  require end <= logbook.tests.size
+
+  range_list(0, end)
+    .sum(at => if logbook.tests[at].has(sample) { max(logbook.records[at].runs(), 1) } else { 0 })
+}
+
+// Like portions_needed, but of the due repeats it counts only those that have been served.
+spec fn needed_with(served: [Position], sample: Int, statuses: [Status], logbook: Logbook) -> Int {
+  require statuses.size == logbook.tests.size
+
+  range_list(0, statuses.size)
+    .sum(at => portions_for(at, sample, statuses[at], served.has(at), logbook))
+}
+
+// The tests that have been served are booked, and each is due or stuck with good cause.
+spec fn Bookings.are_settled(
+  self,
+  served: [Position],
+  statuses: [Status],
+  logbook: Logbook,
+) -> Bool {
   require statuses.size == logbook.tests.size
 
   (every sample: Int {
-    @of(sample) == needed_before(turn, sample, statuses, logbook)
+    @of(sample) == needed_with(served, sample, statuses, logbook)
   })
     and every at, test in logbook.tests {
-      own_turn = turn_of(at, logbook)
-      own_turn >= turn or match statuses[at] {
-        :due => every sample: Int {
+      repeats = logbook.records[at].failures
+      match statuses[at] {
+        :due if served.has(at) => every sample: Int {
           if test.has(sample) { @of(sample) <= logbook.portions }
         }
-        :stuck(_) => logbook.records[at].failures == max_runs or any sample: Int {
+        :stuck(:too_little_material) => served.has(at) and any sample: Int {
           test.has(sample)
-            and needed_before(own_turn, sample, statuses, logbook) + logbook.records[at].failures
-              > logbook.portions
+            and needed_before(at, sample, statuses, logbook) + repeats > logbook.portions
         }
-        :not_called_for | :done => true
+        else => true
       }
     }
 }
 
-proof fn turn_changes_one_booking(
+proof fn serving_changes_one_booking(
+  next: Position,
+  served: [Position],
   before: [Status],
   after: [Status],
   logbook: Logbook,
-  at: Int,
-  turn: Int,
 ) {
-  require before.size == logbook.tests.size, after.size == logbook.tests.size
-  require 0 <= at < logbook.tests.size, turn == at or turn == logbook.tests.size + at
-  require every i, status in before {
-    after[i] == status
-      or (i == at
-        and turn_of(at, logbook) == turn
-        and status is :due
-        and after[i] is :stuck(_)
-        and logbook.records[i].failures < max_runs)
+  require before.size == logbook.tests.size, only_holds_back(before, after)
+  require next < before.size, before[next] is :due, logbook.records[next].failures < max_runs
+  require every at, status in before { at == next or after[at] == status }
+  require every at, status in before {
+    if status is :due { served.has(at) == goes_before(at, next, logbook) }
   }
 
   claim every sample: Int {
-    every earlier in 0..=turn {
-      needed_before(earlier, sample, after, logbook)
-        == needed_before(earlier, sample, before, logbook)
+    needed_before(next, sample, after, logbook) == needed_with(served, sample, before, logbook)
+  }
+
+  claim every sample: Int {
+    every earlier in 0..before.size {
+      if goes_before(earlier, next, logbook) {
+        needed_before(earlier, sample, after, logbook)
+          == needed_before(earlier, sample, before, logbook)
+      }
     }
   } by {
     sum_same(
-      range_list(0, logbook.tests.size),
-      i => portions_for(
-        sample,
-        logbook.tests[i],
-        before[i],
-        logbook.records[i].failures,
-        turn_of(i, logbook) < earlier,
-      ),
-      i => portions_for(
-        sample,
-        logbook.tests[i],
-        after[i],
-        logbook.records[i].failures,
-        turn_of(i, logbook) < earlier,
-      ),
+      range_list(0, before.size),
+      at => portions_for(at, sample, before[at], goes_before(at, earlier, logbook), logbook),
+      at => portions_for(at, sample, after[at], goes_before(at, earlier, logbook), logbook),
     )
   }
 
   claim every sample: Int {
-    needed_before(turn + 1, sample, after, logbook)
-      == needed_before(turn, sample, before, logbook)
-        + if turn_of(at, logbook) == turn and after[at] is :due and logbook.tests[at].has(sample) {
-          logbook.records[at].failures
+    needed_with(served + [next], sample, after, logbook)
+      == needed_with(served, sample, before, logbook)
+        + if after[next] is :due and logbook.tests[next].has(sample) {
+          logbook.records[next].failures
         } else {
           0
         }
   } by {
     sum_differs_at(
-      range_list(0, logbook.tests.size),
-      at,
-      i => portions_for(
-        sample,
-        logbook.tests[i],
-        before[i],
-        logbook.records[i].failures,
-        turn_of(i, logbook) < turn,
-      ),
-      i => portions_for(
-        sample,
-        logbook.tests[i],
-        after[i],
-        logbook.records[i].failures,
-        turn_of(i, logbook) < turn + 1,
-      ),
+      range_list(0, before.size),
+      next,
+      at => portions_for(at, sample, before[at], served.has(at), logbook),
+      at => portions_for(at, sample, after[at], (served + [next]).has(at), logbook),
     )
   }
 }

@@ -43,14 +43,13 @@ proof fn listed_test_stays_due(now: Screening, next: Screening, at: Int) {
 
   prove next.statuses[at] is :due | :stuck(_)
 
-  last_turn = 2 * now.logbook.tests.size
   prove every sample: Int {
     if now.logbook.tests[at].has(sample) {
       needed_before(at, sample, next.statuses, next.logbook) + now.logbook.records[at].failures
         <= portions_needed(sample, now.statuses, now.logbook)
     }
   } by {
-    sum_is_ahead(next.portions_by_test(sample, at), now.portions_by_test(sample, last_turn), at)
+    sum_is_ahead(next.terms_before(at, sample), now.terms_needed(sample), at)
   }
 }
 
@@ -66,32 +65,27 @@ proof fn stuck_test_stays_stuck(now: Screening, next: Screening, at: Int) {
 
   prove next.statuses[at] is :due | :stuck(_)
 
-  last_turn = 2 * now.logbook.tests.size
   prove every sample: Int {
     if now.logbook.tests[at].has(sample) and next.statuses[at] is :due {
       portions_needed(sample, now.statuses, now.logbook) + now.logbook.records[at].failures
         <= portions_needed(sample, next.statuses, next.logbook)
     }
   } by {
-    sum_is_ahead(
-      now.portions_by_test(sample, last_turn),
-      next.portions_by_test(sample, last_turn),
-      at,
-    )
+    sum_is_ahead(now.terms_needed(sample), next.terms_needed(sample), at)
   }
 }
 
+// The terms that `portions_needed` adds up.
+spec fn Screening.terms_needed(self, sample: Int) -> [Int] {
+  range_list(0, @statuses.size).map(at => portions_for(at, sample, @statuses[at], true, @logbook))
+}
+
 // The terms that `needed_before` adds up.
-spec fn Screening.portions_by_test(self, sample: Int, turn: Int) -> [Int] {
-  range_list(0, @logbook.tests.size).map(
-    i => portions_for(
-      sample,
-      @logbook.tests[i],
-      @statuses[i],
-      @logbook.records[i].failures,
-      turn_of(i, @logbook) < turn,
-    )
-  )
+spec fn Screening.terms_before(self, next: Int, sample: Int) -> [Int] {
+  require 0 <= next < @statuses.size
+
+  range_list(0, @statuses.size)
+    .map(at => portions_for(at, sample, @statuses[at], goes_before(at, next, @logbook), @logbook))
 }
 
 proof fn sum_is_ahead(low: [Int], high: [Int], at: Int) {
