@@ -1,3 +1,5 @@
+import ./csv_lines { Fault }
+
 const header = "pool_size,false_negative,false_positive\n"
 
 test "a size that isn't listed takes the rates of the next larger one" {
@@ -19,22 +21,49 @@ test "blank lines and rows are skipped" {
   expect parse("\n{header}1,1%,1%\n,,\n\n4,2%,1%\n").rows.map(row => row.pool_size) == [1, 4]
 }
 
+test "a row with only a note or a space isn't blank" {
+  text = "pool_size,false_negative,false_positive,note\n1,1%,1%,\n" + each(",,,kit B", ", ,,")
+  expect parse(text) fails Fault.bad_column(csv.RecordError { line: 3, .. })
+}
+
 test "a missing column is reported on the header's line, with or without rows" {
   text = "\npool_size,false_negative\n" + each("", "1,1%\n", "1,\"\n")
-  expect parse(text) fails csv.RecordError { column: "false_positive", line: 2, .. }
+  expect parse(text) fails Fault.bad_column(csv.RecordError {
+    column: "false_positive",
+    line: 2,
+    ..,
+  })
 }
 
 test "a second byte-order mark is the header's fault" {
-  expect parse("\u{feff}\u{feff}{header}1,1%,1%\n") fails csv.RecordError { line: 1, .. }
+  expect parse("\u{feff}\u{feff}{header}1,1%,1%\n") fails Fault.bad_column(csv.RecordError {
+    line: 1,
+    ..,
+  })
 }
 
 test "rates that are missing or ambiguous are refused" {
   expect parse(header) fails Problem.no_rows
   expect parse("{header}4,1%,1%\n2,0,0\n4,2%,1%\n") fails Problem.duplicate_size(4)
-  expect parse("{header}0,1%,1%\n") fails csv.RecordError { column: "pool_size", line: 2, .. }
-  expect parse("{header}1,5,1%\n") fails csv.RecordError { column: "false_negative", line: 2, .. }
-  expect parse("{header}1,1%,\n") fails csv.RecordError { column: "false_positive", line: 2, .. }
-  expect parse("pool_size,false_negative\n1,1%\n") fails csv.RecordError { .. }
+  expect parse("{header}0,1%,1%\n") fails Fault.bad_column(csv.RecordError {
+    column: "pool_size",
+    line: 2,
+    ..,
+  })
+
+  expect parse("{header}1,5,1%\n") fails Fault.bad_column(csv.RecordError {
+    column: "false_negative",
+    line: 2,
+    ..,
+  })
+
+  expect parse("{header}1,1%,\n") fails Fault.bad_column(csv.RecordError {
+    column: "false_positive",
+    line: 2,
+    ..,
+  })
+
+  expect parse("pool_size,false_negative\n1,1%\n") fails Fault.bad_column(csv.RecordError { .. })
 }
 
 test "every row of a long file is kept, whatever the order" {

@@ -2,39 +2,74 @@
 // such as a ditto mark, that has swallowed the rows after it.
 import csv
 
-pub data LineBreakInCell { line: Int }
+// Why a line can't be read.
+pub type Fault =
+  | not_csv(csv.ParseError)
+  | bad_column(csv.RecordError)
+  | line_break_in_cell(line: Int)
 
-pub LineBreakInCell is Shown {
+pub Fault is Shown {
   fn text(self) -> Text {
-    "a quote isn't closed, on line {@line} (a row is one line, so quotes can't hold a line break)"
+    match self {
+      :not_csv(e) => "{e}"
+      :bad_column(e) => "{e}"
+      :line_break_in_cell(line) => "a quote isn't closed, on line {line} "
+        + "(a row is one line, so quotes can't hold a line break)"
+    }
   }
 }
 
-// Passes on each row as it's read, and fails at the first that can't be. Columns are found by
-// their names in the header, and cells are trimmed.
+const options = csv.RecordOptions { trim_cells: true }
+const padding = ascii_set(" \t")  // what trim_cells removes
+
+// Passes on each row that isn't blank, and fails at the first that can't be read. Columns are found
+// by their names in the header, and cells are trimmed.
 pub fn each_row<T: csv.Csv + Owned>(text: Str, handle: fn(T)) {
-  end = find_quoted_line_break(text) else return each_csv_row<T>(text, handle)
-  line = text[..end].count("\n") + 1
-
-  // An earlier line's fault comes first, and csv has better advice for a quote in mid-cell.
-  each_csv_row<T>(text[..end], handle) catch csv.ParseError(e) {
-    if e.line < line or e.kind is :bare_quote | :text_after_quote { fail e }
+  // csv would follow an open quote onto the next line, so its input has to end there. It then
+  // fails on that line, if not before.
+  line_break = find_quoted_line_break(text)
+  lines = text[..line_break else text.size]
+  {
+    var reader = csv.named_reader(lines, ',')
+    used = used_columns<T>(reader)
+    while reader.next() {
+      if unless_blank<T>(reader, used) is some(row) { handle(row) }
+    }
+  } catch e {
+    match e {
+      csv.RecordError(error) => fail Fault.bad_column(error)
+      csv.ParseError(error) => fail fault_for(error, line_break.map(_ => lines.count("\n") + 1))
+    }
   }
-
-  fail LineBreakInCell { line }
 }
 
-fn each_csv_row<T: csv.Csv + Owned>(text: Str, handle: fn(T)) {
-  options = csv.RecordOptions { trim_cells: true }
-  var reader = csv.named_reader(text, ',')
+// The positions of T's columns. A missing one is the header's fault, even if there are no rows.
+fn used_columns<T: csv.Csv + Owned>(reader: csv.Reader) -> List<Size> {
+  var header = ""
+  csv.add_exact_row(edit header, reader.names, ',')
+  _ = csv.decode<T>(header, ',', options) catch csv.RecordError(e) {
+    fail csv.RecordError { ..e, line: reader.line }
+  }
 
-  // A missing column is the header's fault, even if there are no rows.
-  header = text.split('\n').list().first_items(reader.line).join("\n")
-  _ = csv.decode<T>("{header}\n", ',', options)
+  csv.column_names<T>()
+    .filter_map(used => reader.names.find_where(name => name.trim_chars(padding) == used))
+}
 
-  while reader.next() {
-    // A spreadsheet saves a blank row as its commas.
-    if reader.row.any(cell => cell != "") { handle(reader.decode<T>(options)) }
+// Returns none for a blank row, which a spreadsheet saves as its commas. A row that also has spaces
+// or a note is only blank if T allows empty cells, and is otherwise refused.
+fn unless_blank<T: csv.Csv + Owned>(reader: csv.Reader, used: [Size]) -> T? {
+  if reader.row.all(cell => cell == "") { return none }
+  row = reader.decode<T>(options)
+  if used.all(at => reader.row[at].trim_chars(padding) == "") { none } else { some(row) }
+}
+
+// A line that ends inside quotes is refused for that, unless csv has found the quote to be in
+// mid-cell, for which it has better advice.
+fn fault_for(error: csv.ParseError, line_left_open: Int?) -> Fault {
+  if error.line == line_left_open and error.kind is not (:bare_quote | :text_after_quote) {
+    :line_break_in_cell(error.line)
+  } else {
+    :not_csv(error)
   }
 }
 

@@ -64,9 +64,7 @@ pub fn parse(text: Str, take tests: List<Test>, portions: Int) -> Screening {
   claim if succeeds { result.logbook.is_for(old tests, portions) }
 
   var rows = List<Row>()
-  csv_lines.each_row<Row>(text, row => {
-    if row != Row { test: "", samples: "", result: "" } { rows.push(row) }
-  }) catch unreadable {
+  csv_lines.each_row<Row>(text, row => rows.push(row)) catch unreadable {
     // An earlier bad row comes first. But part of a file can't show that a run isn't called for.
     _ = from_rows(rows, tests, portions) catch NotCalledFor(_) {}
     fail unreadable
