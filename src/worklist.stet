@@ -3,7 +3,7 @@ import csv
 import ./csv_lines
 import ./logbook { Logbook, Outcome, Record, max_runs }
 import ./schedule { Position, Test }
-import ./screening { NotCalledFor, Screening }
+import ./screening { Screening }
 import ./screening_rules { are_in_order, fit_material }
 
 data Row { test: Text, samples: Text, result: Text }
@@ -63,23 +63,25 @@ pub fn parse(text: Str, take tests: List<Test>, portions: Int) -> Screening {
   proved require are_in_order(tests), fit_material(tests, portions)
   claim if succeeds { result.logbook.is_for(old tests, portions) }
 
-  var rows = List<Row>()
-  csv_lines.each_row<Row>(text, row => rows.push(row)) catch unreadable {
-    // An earlier bad row comes first. But part of a file can't show that a run isn't called for.
-    _ = from_rows(rows, tests, portions) catch NotCalledFor(_) {}
-    fail unreadable
+  claim if succeeds {
+    last logbook_from returned logbook and identical(result.logbook, logbook)
   }
 
-  from_rows(rows, tests, portions)
+  var rows = List<Row>(), unreadable: csv_lines.Fault? = none
+  csv_lines.each_row<Row>(text, row => rows.push(row)) catch fault { unreadable = fault }
+
+  // A bad row is named ahead of a later one that can't be read. Only a whole file can show that a
+  // run isn't called for, so that comes last.
+  logbook = logbook_from(rows, tests, portions)
+  if unreadable is some(fault) { fail fault }
+  Screening.new(logbook)
 }
 
 spec fn Row.is_for(self, test: Test) -> Bool {
   test.is_named(@test) and every sample: Int { lists(@samples, sample) == test.has(sample) }
 }
 
-spec fn Row.records(self, test: Test, outcome: Outcome?) -> Bool {
-  @is_for(test) and @says(outcome)
-}
+spec fn Row.gives(self, test: Test, outcome: Outcome?) -> Bool { @is_for(test) and @says(outcome) }
 
 spec fn Row.says_failed(self) -> Bool { @result.equals_no_case_ascii("failed") }
 
@@ -104,54 +106,39 @@ spec fn lists(cell: Str, sample: Int) -> Bool {
   any word in cell.word_list() { value_of_digits(word, 10) == sample }
 }
 
-fn from_rows(rows: [Row], take tests: List<Test>, portions: Int) -> Screening {
+fn logbook_from(rows: [Row], take tests: List<Test>, portions: Int) -> Logbook {
   proved require are_in_order(tests), fit_material(tests, portions)
-  claim if succeeds { result.logbook.is_for(old tests, portions) }
+  claim if succeeds { result.is_for(old tests, portions) }
 
-  // Each result comes from a row that has its test's name and samples.
+  // Each result and each empty row comes from a row that has its test's name and samples.
   claim if succeeds {
-    every at, test in result.logbook.tests {
-      result.logbook.records[at].outcome is none
-        or any row in rows { row.records(test, result.logbook.records[at].outcome) }
+    every at, record in result.records {
+      test = result.tests[at]
+      (record.outcome is none or any row in rows { row.gives(test, record.outcome) })
+        and (not record.has_empty_row or any row in rows { row.gives(test, none) })
     }
   }
 
   // So does each failed run.
   claim if succeeds {
-    every at, test in result.logbook.tests {
-      result.logbook.records[at].failures
-        <= rows.count(row => row.says_failed() and row.is_for(test))
-    }
-  }
-
-  // And each empty row.
-  claim if succeeds {
-    every at, test in result.logbook.tests {
-      if result.logbook.records[at].has_empty_row {
-        any row in rows { row.records(test, none) }
-      }
+    every at, test in result.tests {
+      result.records[at].failures <= rows.count(row => row.says_failed() and row.is_for(test))
     }
   }
 
   // No row is lost, whether it has a result, has a failed run or is empty.
   claim if succeeds {
     every row in rows {
-      any at, test in result.logbook.tests { row.is_kept(test, result.logbook.records[at]) }
+      any at, test in result.tests { row.is_kept(test, result.records[at]) }
     }
   }
 
   claim if succeeds {
-    result.logbook.records.sum(record => record.failures) == rows.count(row => row.says_failed())
-  }
-
-  var positions = Map<Text, Position>()
-  for at, test in tests {
-    invariant every name, i in positions { i < tests.size and tests[i].is_named(name) }
-
-    positions[test.name()] = at
+    result.records.sum(record => record.failures) == rows.count(row => row.says_failed())
   }
 
   var logbook = Logbook.blank(tests, portions)
+  positions = positions_by_name(logbook.tests)
   for done, row in rows {
     invariant every earlier in rows[..done] {
       any i, test in logbook.tests { earlier.is_kept(test, logbook.records[i]) }
@@ -166,21 +153,32 @@ fn from_rows(rows: [Row], take tests: List<Test>, portions: Int) -> Screening {
       == rows[..done].count(earlier => earlier.says_failed())
 
     at = positions.get(row.test) else fail BadRow.not_on_sheet(row.test)
-    logbook.set_record(at, with_row(logbook.records[at], row, logbook.tests[at]))
+    check_row(row, logbook.tests[at], logbook.records[at])
+    logbook.set_record(at, with_row(logbook.records[at], row))
   }
 
-  Screening.new(logbook)
+  logbook
 }
 
-// Checks one of a test's rows, and adds it to what the earlier ones have recorded.
-fn with_row(record: Record, row: Row, test: Test) -> Record {
-  // Besides its failed runs, a test has at most one row, which has its result or is empty.
-  has_last_row = record.outcome is not none or record.has_empty_row
-  if record.failures + Int(has_last_row) >= max_runs { fail BadRow.third_row(row.test) }
-  if has_last_row and not row.has_failed() { fail BadRow.duplicate(row.test) }
-  if not lists_exactly(row.samples, test.samples()) { fail BadRow.other_samples(row.test) }
-  if row.has_failed() { return Record { ..record, failures: record.failures + 1 } }
+fn positions_by_name(tests: [Test]) -> Map<Text, Position> {
+  claim every name, at in result { at < tests.size and tests[at].is_named(name) }
 
+  var positions = Map<Text, Position>()
+  for at, test in tests { positions[test.name()] = at }
+  positions
+}
+
+// Fails unless the row fits its test, and what the earlier rows have recorded of that test.
+fn check_row(row: Row, test: Test, record: Record) {
+  // Besides its failed runs, a test has at most one row, which has its result or is empty.
+  has_other_row = record.outcome is not none or record.has_empty_row
+  if record.failures + Int(has_other_row) >= max_runs { fail BadRow.third_row(row.test) }
+  if has_other_row and not row.has_failed() { fail BadRow.duplicate(row.test) }
+  if not lists_exactly(row.samples, test.samples()) { fail BadRow.other_samples(row.test) }
+}
+
+fn with_row(record: Record, row: Row) -> Record {
+  if row.has_failed() { return Record { ..record, failures: record.failures + 1 } }
   outcome = row.outcome()
   Record { ..record, outcome, has_empty_row: outcome is none }
 }
