@@ -52,7 +52,7 @@ pub fn chosen_in(output: Str) -> Text {
 // A file of results for a batch in grids of 7 x 7. `rows` has a word for each of its first rows,
 // such as G1.R2=failed, S8=positive or G2.C7= for an empty one. The grids' other lines are
 // negative.
-pub fn grid_results(samples: Count, rows: Str) -> Text {
+pub fn grid_results(samples: assay.Count, rows: Str) -> Text {
   var lines = Map<Text, List<Text>>()
   for at in 0..samples {
     for line in ["R{at % 49 / 7 + 1}", "C{at % 7 + 1}"] {
