@@ -39,6 +39,13 @@ Options is cli.Cli {
   results as "--results FILE"
 }
 
+// What the command prints.
+pub type Job = plan | worklist | report
+
+pub fn Options.job(self) -> Job {
+  if @worklist { :worklist } else if @results is not none { :report } else { :plan }
+}
+
 pub fn read() -> Options {
   cli.read<Options>("poolplan", reject_repeats: true) catch refusal {
     fail refusal_for_range(refusal) else refusal

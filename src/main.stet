@@ -7,7 +7,7 @@ import ./command_line { Options }
 import ./comparison
 import ./material
 import ./pipetting
-import ./plan { Plan, Request }
+import ./plan { Plan, Rated, Request }
 import ./progress
 import ./requests { is_as_asked, request_for }
 import ./schedule { Test }
@@ -37,16 +37,16 @@ fn read_screening(results: cli.File?, take tests: List<Test>, portions: Int) -> 
   }
 }
 
-fn plan_text(options: Options, request: Request, plan: Plan) -> Text {
-  var sections: List<Text> = [
-    comparison.introduction(request),
-    comparison.table_of(request, plan, options.all),
-  ]
-  if plan.chosen is some(chosen) {
-    sections.push(comparison.summary(chosen, options.exact))
-    sections.push(pipetting.sheet_text(plan.steps))
-  }
+fn comparison_text(options: Options, request: Request, plan: Plan) -> Text {
+  comparison.introduction(request) + "\n" + comparison.table_of(request, plan, options.all)
+}
 
+fn plan_text(options: Options, request: Request, plan: Plan, chosen: Rated) -> Text {
+  sections = [
+    comparison_text(options, request, plan),
+    comparison.summary(chosen, options.exact),
+    pipetting.sheet_text(plan.steps),
+  ]
   sections.join("\n")
 }
 
@@ -95,19 +95,22 @@ fn execute(options: Options) {
   }
 
   made = plan.make(request)
-  if not options.worklist and options.results is none {
-    print(plan_text(options, request, made))
-  } else if made.chosen is some(chosen) {
-    so_far = read_screening(options.results, schedule.tests_in(made.steps), request.portions)
-    if options.worklist {
-      print(worklist.csv_for(so_far))
-    } else {
-      print(progress.report(chosen.layout, so_far))
-    }
+  chosen = made.chosen else {
+    // The table still shows how close each kind of layout came.
+    if options.job() is :plan { print(comparison_text(options, request, made)) }
+    fail Failure { exit_code: 1, message: "no layout meets the limit on misses" }
   }
 
-  if made.chosen is none {
-    fail Failure { exit_code: 1, message: "no layout meets the limit on misses" }
+  match options.job() {
+    :plan => print(plan_text(options, request, made, chosen))
+    :worklist => {
+      so_far = read_screening(options.results, schedule.tests_in(made.steps), request.portions)
+      print(worklist.csv_for(so_far))
+    }
+    :report => {
+      so_far = read_screening(options.results, schedule.tests_in(made.steps), request.portions)
+      print(progress.report(chosen.layout, so_far))
+    }
   }
 }
 
