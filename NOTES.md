@@ -16,10 +16,7 @@
 ## Other rules
 Planning:
 - A limit on misses is an average over the whole batch, and not a promise about each sample.
-- In any layout, a pool of a size that wasn't measured takes the rates of the next larger size in the file, even if those are better. Nothing is interpolated.
 - A second carrier doesn't make a pool easier to detect.
-- A nested layout with three rounds may have any two pool sizes. In one with more, each size has to divide the one before, even where other sizes would take fewer tests.
-- A grid's row or column of one sample is still a pool. So that sample may be tested by itself twice, and only the retest can call it a carrier.
 - A frequency of 0 means that there are no carriers, so any layout meets `--max-missed`.
 - One amount of material goes for all of the samples, so give the smallest.
 - Of two acceptable layouts with the same expected tests, the one with fewer misses wins. If those tie too, the first in the order that `--all` prints wins.
@@ -28,7 +25,7 @@ Planning:
 - A rate or a limit with an exponent, such as `1e-04`, is refused.
 
 Reading results:
-- A test is called for once the results meet its When on the sheet. A grid's rule waits for all of that grid's rows and columns, and nothing else waits for a round to finish.
+- A test is called for once the results meet its When on the sheet. It doesn't wait for the rest of the round before it.
 - The layout is chosen before the results are read. So if none is acceptable, the exit code is 1 even if the file of results is bad too.
 - A test's name has to be written as on the sheet, so `p1` and `S017` are refused. So are samples that are given as a range, or that have one twice.
 - A row with no test, samples or result is blank, even if it has a note, and is skipped. A row of rates is only blank if every cell is empty, without even a space.

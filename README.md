@@ -1,62 +1,70 @@
 # poolplan
 
-Plans how to find the few samples that carry a marker by testing mixtures. It compares simple pools, nested pools and row-and-column grids by their exact expected tests and errors, and prints a pipetting sheet for the cheapest layout that meets your limit on misses. It then reads your results back, and says which tests are due and which samples are carriers.
+poolplan helps a technician find the few samples that carry a marker among hundreds, by testing mixtures of them, called pools. It compares simple pools, nested pools and row-and-column grids by their exact expected tests and errors. It then prints a pipetting sheet for the layout that takes the fewest tests within your limit on misses. As your results come in, it says which tests are due and which samples are carriers.
 
-## Running it
-Build it with `stet build -o tmp/poolplan`, and then:
+## An example, from the plan to the calls
+Run these commands from the project's folder. The first builds the program. The second gives a short name to the batch's options, since they have to be the same every time.
 
-    tmp/poolplan --samples 380 --frequency 1.5% --rates examples/rates.csv \
-      --material 120 --portion 40 --max-miss-rate 4%
+    stet build -o tmp/poolplan
 
-This prints the best layout of each kind, and then the chosen one's sheet, round by round.
+    my_batch() {
+      tmp/poolplan --samples 26 --frequency 1.5% --rates examples/rates.csv \
+        --material 120 --portion 40 --max-miss-rate 4% "$@"
+    }
 
-    Layout                  Portions     Tests  Missed  Miss rate  False alarms  Alarm rate
-    individual tests               1  380.0000  0.0285    0.5000%        0.7486     0.2000%
-    simple pools of 9              2   90.9238  0.1698    2.9796%        0.0847     0.0226%
-    nested pools of 12 > 3         3   69.0340  0.2244    3.9369%        0.0216     0.0058%  chosen
-    grids of 10 x 10               3   90.4319  0.2242    3.9337%        0.0139     0.0037%
+This batch has 26 samples, of which 1.5% are expected to be carriers. There is 120 µl of each, and a test takes a portion of 40 µl. On average, at most 4% of the carriers may be missed.
 
-Portions is the most that any sample gives. Tests, Missed and False alarms are expected numbers for the whole batch. The miss rate is a share of the carriers, and the alarm rate a share of the other samples. If no layout of a kind meets the limit, the table shows the one that misses fewest.
+### 1. Make the plan
 
-| Option | Meaning |
-|-|-|
-| `--samples N` | The number of samples. The sheet numbers them from 1. |
-| `--frequency RATE` | The share expected to carry the marker. Write any rate as `0.015` or `1.5%`. |
-| `--rates FILE` | The test's error rates, as below. |
-| `--material AMOUNT`, `--portion AMOUNT` | How much there is of each sample, and how much one test takes, in the same unit and to at most six places. An amount above 9223372036854.775807 is too large. Without `--portion`, the material is a number of tests. |
-| `--max-miss-rate RATE`, `--max-missed NUMBER` | The limit on misses, as a share of the carriers or as an expected number. Give either or both. A share needs a frequency above 0, so if you expect no carriers, give a small one such as `0.01%`. |
-| `--all` | List every candidate. |
-| `--exact` | Print every digit of the chosen layout's expected tests, misses and false alarms. |
-| `--worklist` | Print only the runs that are done, failed or due, as CSV to fill in. |
-| `--results FILE` | Read that CSV, and print only the calls and the due or stuck tests. With `--worklist`, print the next worklist. |
+    my_batch
 
-An option that takes a value is refused if it's given twice. `--worklist` and `--results` are refused with `--all` or `--exact`.
+The plan compares the best layout of each kind:
 
-The file of rates is CSV. A row gives the chance that a pool with a carrier tests negative, which is where dilution shows, and the chance that a pool without one tests positive. A size that isn't listed takes the rates of the next larger one, and no pool is larger than the largest listed.
+    Layout                 Portions    Tests  Missed  Miss rate  False alarms  Alarm rate
+    individual tests              1  26.0000  0.0020    0.5000%        0.0512     0.2000%
+    simple pools of 9             2   6.1978  0.0105    2.6813%        0.0056     0.0220%
+    nested pools of 9 > 3         3   5.1960  0.0143    3.6545%        0.0014     0.0056%  chosen
+    grids of 4 x 7                3  11.5911  0.0046    1.1805%        0.0004     0.0016%
 
-    pool_size,false_negative,false_positive
-    1,0.5%,0.2%
-    8,1.5%,0.3%
-    16,4%,0.4%
+Portions is the most that any sample gives. Tests, Missed and False alarms are expected numbers for the whole batch. The miss rate is a share of the carriers, and the alarm rate is a share of the other samples. If no layout of a kind meets the limit, the table shows the one that misses fewest.
 
-**A row is one line,** in the rates and in the results. A line break inside any cell is refused, with the line where its row starts, even in the header or a column that's ignored. A stray `"`, such as a ditto mark, could otherwise hide the rows after it. A quoted cell on one line, such as `"dry, 5"" tray"`, is fine.
+The chosen layout tests pools of 9, splits the positive ones into pools of 3, and then tests samples alone. Here is some of its sheet:
 
-The exit code is 0 for a plan or a screening, finished or not, 1 if no layout is acceptable, 2 for a bad option or file, and 3 if the output couldn't be written. A closed pipe, as with `| head`, ends it quietly with 141.
+    Round 1
+      When    Test     Samples
+      always  pool P1  1-9
+      always  pool P2  10-18
+      always  pool P3  19-26
 
-## A screening
-Give the same options every time, since they choose the layout. **`--material` is always the amount at the start,** and not what's left. A smaller amount may choose another layout, and your results may still be accepted for it. Start with the first worklist:
+    Round 2
+      When               Test       Samples
+      ...
+      if P2 is positive  pool P2.1  10-12
+      if P2 is positive  pool P2.2  13-15
+      if P2 is positive  pool P2.3  16-18
+      ...
+    Round 3
+      When                 Test        Samples
+      ...
+      if P2.2 is positive  each alone  13-15
+      ...
 
-    options='--samples 26 --frequency 1.5% --rates examples/rates.csv --material 3 --max-miss-rate 4%'
-    tmp/poolplan $options --worklist > first.csv
+### 2. Do the first tests
 
-Do its tests, and fill in the last column:
+    my_batch --worklist
+
+This prints the tests that are due, as CSV for you to save and fill in:
 
     test,samples,result
-    P1,1 2 3 4 5 6 7 8 9,negative
-    P2,10 11 12 13 14 15 16 17 18,positive
-    P3,19 20 21 22 23 24 25 26,negative
+    P1,1 2 3 4 5 6 7 8 9,
+    P2,10 11 12 13 14 15 16 17 18,
+    P3,19 20 21 22 23 24 25 26,
 
-At any point, `tmp/poolplan $options --results first.csv` says how things stand:
+examples/round-1.csv is that worklist filled in, with only P2 positive. You can ask how things stand at any point:
+
+    my_batch --results examples/round-1.csv
+
+The report clears the samples of the negative pools, and says what to do next:
 
     Layout: nested pools of 9 > 3
     Tests: 3 done, 3 due
@@ -68,25 +76,28 @@ At any point, `tmp/poolplan $options --results first.csv` says how things stand:
     Due P2.2: 13-15
     Due P2.3: 16-18
 
-The next worklist keeps those results, and adds the due tests. **Send it to a new file,** because the shell empties the file after `>` before it can be read. Keep the old file too, since **the next worklist drops your own columns,** such as notes.
+### 3. Follow up the positive pools
 
-    tmp/poolplan $options --results first.csv --worklist > second.csv
+    my_batch --results examples/round-1.csv --worklist
 
-Fill in its new rows:
+The next worklist keeps your results, and adds the due tests. Save it to a new file.
 
-    P2.1,10 11 12,negative
-    P2.2,13 14 15,positive
-    P2.3,16 17 18,negative
+    test,samples,result
+    P1,1 2 3 4 5 6 7 8 9,negative
+    P2,10 11 12 13 14 15 16 17 18,positive
+    P3,19 20 21 22 23 24 25 26,negative
+    P2.1,10 11 12,
+    P2.2,13 14 15,
+    P2.3,16 17 18,
 
-Then do the same again. `S13` is sample 13's own test.
+Fill it in, and do the same again until nothing is due.
 
-    tmp/poolplan $options --results second.csv --worklist > third.csv
+### 4. Read the calls
+examples/finished.csv has all three rounds. P2.2 was positive, and then so was S14, which is sample 14's own test.
 
-    S13,13,negative
-    S14,14,positive
-    S15,15,negative
+    my_batch --results examples/finished.csv
 
-Nothing is due now, and `tmp/poolplan $options --results third.csv` has the calls:
+Nine tests have found the one carrier:
 
     Layout: nested pools of 9 > 3
     Tests: 9 done, 0 due
@@ -95,102 +106,91 @@ Nothing is due now, and `tmp/poolplan $options --results third.csv` has the call
     Waiting: none
     Unexplained: none
 
-A sample is a carrier if its own test is positive. It's clear if that test is negative, or is ruled out by a negative pool or by its grid's rule. Otherwise it's waiting, as is every sample of a grid that lacks a row's or a column's result. Unexplained names each positive pool whose samples are all clear. It may hide a missed carrier, but it changes no call.
+A sample is a carrier if its own test is positive. It's clear if that test is negative, or is ruled out by a negative pool or by its grid's rule. Otherwise it's waiting, as is every sample of a grid that lacks a row's or a column's result. Unexplained names each positive pool whose samples are all clear.
 
-In the file, rows, columns and a row's samples may be in any order, other columns are ignored, and cells are trimmed. Write `positive`, `negative` or `failed`, in any letter case. An empty cell or a missing row means not done. The file is refused, with the test's name, if a test isn't on the sheet, is listed twice with no failed row, is listed three times, has other samples than on the sheet, has any other word as its result, or has a result or a failed run but isn't called for.
+Read [Limits and warnings](#limits-and-warnings) before you screen a batch of your own.
 
-**Tests done outside the sheet's rules can't be recorded.** If you follow up an unexplained or stuck pool by hand, keep those results elsewhere. The report won't show a carrier that you find that way, and may still call it clear.
+## Options and files
 
-## Repeating a test
-If a reaction gives no reading, write `failed`. That isn't a result, so it calls for nothing and rules nothing out. A repeat is pipetted afresh, so this example has more material than the last:
+| Option | Meaning |
+|-|-|
+| `--samples N` | The number of samples. The sheet numbers them from 1. |
+| `--frequency RATE` | The share expected to carry the marker. Write any rate as `0.015` or `1.5%`. |
+| `--rates FILE` | The test's error rates, as below. |
+| `--material AMOUNT`, `--portion AMOUNT` | How much there is of each sample, and how much one test takes, in the same unit. Without `--portion`, the material is a number of tests. |
+| `--max-miss-rate RATE`, `--max-missed NUMBER` | The limit on misses, as a share of the carriers or as an expected number. Give either or both. |
+| `--all` | List every candidate. |
+| `--exact` | Print every digit of the chosen layout's expected tests, misses and false alarms. |
+| `--worklist` | Print only the runs that are done, failed or due, as CSV to fill in. |
+| `--results FILE` | Read that CSV, and print only the calls and the due or stuck tests. With `--worklist`, print the next worklist. |
 
-    options='--samples 26 --frequency 1.5% --rates examples/rates.csv --material 7 --max-miss-rate 4%'
+**The file of rates** is CSV. A row gives the chance that a pool with a carrier tests negative, which is where dilution shows, and the chance that a pool without one tests positive.
 
-    test,samples,result
-    P1,1 2 3 4 5 6 7 8 9,negative
-    P2,10 11 12 13 14 15 16 17 18,failed
-    P3,19 20 21 22 23 24 25 26,failed
+    pool_size,false_negative,false_positive
+    1,0.5%,0.2%
+    8,1.5%,0.3%
+    16,4%,0.4%
 
-With that in first.csv, `tmp/poolplan $options --results first.csv --worklist > second.csv` keeps each failed row, and adds one for its repeat:
+**The file of results** is the worklist, with `positive`, `negative` or `failed` as each result, in any letter case. An empty cell or a missing row means that the test isn't done. Rows, columns and a row's samples may be in any order, other columns are ignored, and cells are trimmed. The file is refused, with the test's name, if a test isn't on the sheet, is listed twice with no failed row, is listed three times, has other samples than on the sheet, has any other word as its result, or has a result or a failed run but isn't called for.
 
-    test,samples,result
-    P1,1 2 3 4 5 6 7 8 9,negative
-    P2,10 11 12 13 14 15 16 17 18,failed
-    P2,10 11 12 13 14 15 16 17 18,
-    P3,19 20 21 22 23 24 25 26,failed
-    P3,19 20 21 22 23 24 25 26,
+**The exit code** is 0 for a plan or a screening, finished or not, 1 if no layout is acceptable, 2 for a bad option or file, and 3 if the output couldn't be written. A closed pipe, as with `| head`, ends the program quietly with 141.
 
-Say that P2 fails again. It's then stuck, and its samples stay waiting, for you to deal with by hand. `tmp/poolplan $options --results second.csv` says so:
+## When a run fails
+A run is one attempt at a test. If it gives no reading, write `failed`. That isn't a result, so it calls for nothing and rules nothing out. The next worklist keeps the failed row, and adds an empty one for the repeat, which is pipetted afresh.
 
-    Layout: nested pools of 9 > 3
-    Tests: 1 done, 1 due, 3 failed
-    Carriers: none
-    Clear: 1-9
-    Waiting: 10-26
-    Unexplained: none
-    Due P3: 19-26
-    Stuck P2: 10-18
+A test is stuck if it fails twice, or if one of its samples has no portion to spare for the repeat, beyond those that the rest of the sheet may need. A stuck test gets no empty row, even if it had one, and its samples stay waiting for you to deal with by hand. The report says when material is the cause, as in `Stuck P2: 10-18 (too little material)`.
 
-**A repeat is only due if each of its samples has a portion to spare,** beyond those that the rest of the sheet may need. Otherwise the test is stuck after one failure, and gets no empty row. With `--material 3`, these pools' samples may need all three portions, so P2 and P3 would both be stuck at once. The choice of layout keeps nothing back for repeats. Twice the layout's Portions is enough for all of them.
-
-A grid's row and column may both need a sample's last spare portion. Spare portions go first to the repeats that have an empty row in your file, since those may be under way, and then to the others. Each group goes in the sheet's order, whatever the file's order. A repeat with nothing to spare is stuck even if it has an empty row, and the next worklist drops that row.
-
-A stuck test that hasn't failed twice says why it's stuck:
-
-    Stuck P2: 10-18 (too little material)
+A grid's row and column may both need a sample's last spare portion. Spare portions go first to the repeats that have an empty row in your file, since those may be under way, and then to the others. Each group goes in the sheet's order, whatever the file's order.
 
 ## The candidates
 A candidate needs no more portions than there are, and names no pool that's larger than the batch or than the rates go.
 
 - **Individual tests** take one portion.
-- **Simple pools** of every size from 2. A positive pool's samples are tested alone. Two portions.
-- **Nested pools** of any two sizes, or of more sizes that each divide the one before. The sizes get smaller, and the last is at least 2. A positive pool is split into pools of the next size, and finally its samples are tested alone. One portion for each round.
-- **Grids** of every shape from 2 x 2 that the batch reaches the last row of. Each row and column is a pool, and a sample is tested alone if both of its pools are positive. If only rows or only columns are positive, all of their samples are. Three portions.
+- **Simple pools** come in every size from 2, and take two portions. A positive pool's samples are tested alone.
+- **Nested pools** have any two sizes, or more sizes that each divide the one before. The sizes get smaller, and the last is at least 2. A positive pool is split into pools of the next size, and finally its samples are tested alone. Each round takes one portion.
+- **Grids** come in every shape from 2 x 2 that the batch reaches the last row of, and take three portions. Each row and column is a pool, and a sample is tested alone if both of its pools are positive. If only rows or only columns are positive, all of their samples are.
 
-The figures assume that samples carry the marker independently, and that tests err independently. They're worked out in exact decimals, and rounded only for printing. Hundreds of samples in pools of up to 96 take under a second. The time grows quickly with the largest pool, to about 35 seconds for 1,000 samples in pools of up to 1,000. Rates with 15 digits, as a spreadsheet may write them, take several times as long. A long frequency, such as `0.00333333333333333`, is slow too, even with short rates.
+## Limits and warnings
+### Planning
+- **The figures assume independence,** both in which samples carry the marker and in which tests err.
+- **A pool size that isn't in the rates takes those of the next larger one,** even if they're better. No pool is larger than the largest that's listed.
+- **The choice of layout keeps no material back for repeats.** The example's layout may need all three portions, so P2 would be stuck after one failed run. Twice the layout's Portions is enough for every repeat, but only if the same layout is still chosen.
+- **More material may go to more rounds, and not to repeats.** For instance, going from 3 portions to 6 can choose a layout that needs 5. So look at the chosen layout's Portions again whenever you raise `--material`.
+- **Large pools and long numbers are slow.** Hundreds of samples in pools of up to 96 take under a second, but 1,000 samples in pools of up to 1,000 take about 35 seconds. Rates with 15 digits, as a spreadsheet may write them, take several times as long. A long frequency, such as `0.00333333333333333`, is slow too, even with short rates.
 
-## What's proved, and what's tested
-`stet prove --list-claims` lists the claims. They cover every run that reaches an answer. That a run does reach one, without a panic or running out of memory, is only tested.
+### Screening
+- **Give the same options every time,** since they choose the layout. `--material` is always the amount at the start, and not what's left. A smaller amount may choose another layout, and your results may still be accepted for it.
+- **Send each worklist to a new file.** The shell empties the file after `>` before it can be read, so writing over your results destroys them.
+- **The next worklist drops your own columns,** such as notes, so keep the old file too.
+- **An unexplained pool may hide a missed carrier,** but it changes no call.
+- **A grid's row or column of one sample can be positive while that sample is called clear.** Such a line is still a pool, and not the sample's own test. It then shows only under Unexplained.
+- **Tests done outside the sheet's rules can't be recorded.** If you follow up an unexplained or stuck pool by hand, keep those results elsewhere. The report won't show a carrier that you find that way, and may still call it clear.
 
-The proofs don't cover reading your files or printing the answer. They also take the formulas for expected tests and misses on trust. All of that is only tested, as the last list says.
+### Input
+- **A row is one line,** in the rates and in the results. A line break inside any cell is refused, with the line where its row starts, even in the header or a column that's ignored. A stray `"`, such as a ditto mark, could otherwise hide the rows after it. A quoted cell on one line, such as `"dry, 5"" tray"`, is fine.
+- **An amount has at most six decimal places,** and one above 9223372036854.775807 is too large.
+- **`--max-miss-rate` needs a frequency above 0.** If you expect no carriers, give a small one such as `0.01%`.
+- **Options mustn't conflict.** One that takes a value is refused if it's given twice, and `--worklist` and `--results` are refused with `--all` or `--exact`.
 
-Proved of the choice:
-- It's made for the samples, frequency, material and rates that were read.
-- The chosen layout meets every limit on misses that you gave, and no candidate that meets them has fewer expected tests. If any candidate meets them, one is chosen.
-- The candidates are all of those described above, and no others.
+## What's proved, and what's only tested
+The proofs cover the decisions that are made between reading your input and printing the answer. They hold for every input that reaches an answer. `stet prove --list-claims` lists all of the claims, and these are the main ones.
 
-Proved of the steps that the sheet is printed from:
-- They're the chosen layout's own. Each sample goes into just the pools that the layout gives it, in the right rounds, and no step is empty.
-- They have every sample and no other. Each sample is in a step that's always carried out, and is listed exactly once to be tested alone.
-- No sample is listed more often than its material has portions, even within one step.
-- A step that waits on a pool names one that's tested in the round before, and that has all of the step's samples. A grid's retest comes after a row and a column for each of its samples.
-- Every pool has a later step that depends on it.
-- No two pools have the same name, and a grid's rows and columns have only that grid's samples.
-- No pool has more samples than the largest size in the rates.
+These things are proved of a plan:
+- The chosen layout meets every limit on misses that you gave, and none of the candidates above that meets them has fewer expected tests. If any candidate meets them, one is chosen. This takes the formulas for the figures on trust.
+- The arithmetic behind the figures and the choice is exact. Numbers are only rounded for printing.
+- The sheet's steps are those of the chosen layout. Every sample is in a step that's always carried out, and is listed exactly once to be tested alone.
+- No sample is listed more often than its material allows, and no pool is larger than the rates go.
 
-Proved of a screening, given that its tests are the sheet's, which is only tested:
-- Each sample has one test of its own, and is just one of carrier, clear and waiting, by the rules above. Only its own positive test makes it a carrier.
-- A test is due or stuck exactly when it's called for and has no result. It's called for once the results meet its When on the sheet. A result or a failed run for a test that isn't called for is refused.
-- Failed runs make no difference to any sample's call.
-- A test that has failed twice is never due.
-- Doing all of the due tests leaves each of their samples a portion for every test that it hasn't yet had on the sheet.
-- A test is only stuck if it has failed twice, or if running it would leave a sample with less than that. Nothing is stuck unless some run has failed.
-- No repeat is stuck because its portion was kept for one that comes after it in the order above. So one with an empty row never gives way to a due one without.
-- Giving an empty row to just the due tests, as the next worklist does, leaves the same tests due and stuck.
-- Further results never change a carrier or a clear sample, and a test that was called for stays so, though it may get stuck.
-- While any sample is waiting, some test is due or stuck. Once none is waiting, no test is.
-- When the rows are matched to the tests, no result, failed run or empty row is lost, changed or made up. Each goes to the test that has its row's name and just its row's samples.
+These things are proved of a screening, given that its tests are the sheet's:
+- Each row that was read goes to the test that has its name and its samples. No result or failed run is lost, changed or made up on the way, and one that isn't called for is refused.
+- Each sample is just one of carrier, clear and waiting, by the rules above. Failed runs change no call, and further results never change a carrier or a clear sample.
+- A test is due or stuck exactly when the results call for it and it has no result itself. Some test is due or stuck for just as long as any sample is waiting.
+- A test that has failed twice is never due. Doing all of the due tests leaves each of their samples enough material for the rest of the sheet.
+- A test is only stuck if it has failed twice or would leave a sample short, and spare portions go to repeats in the order above.
 
-Proved of the numbers:
-- A rate or a limit that's accepted has exactly the value that you wrote, and a rate is from 0 to 1.
-- Looking up a pool size gives the row for that size, or else for the next larger one.
-- Sums, differences, products, powers and comparisons are exact. Only division rounds, and it isn't used to work out the figures or to choose.
-
-Only tested:
-- The formulas for the figures, so it isn't proved that they're what you should expect from the sheet. They're compared digit for digit, with imperfect tests, in two ways. One follows the steps for every set of carriers and every test result, for up to seven samples in pools, eight in grids, and a full grid of 3 x 3. The other is a separate model that reads only the steps. It's tried on pools for up to 997 samples, on grids of 10 x 10, 8 x 12 and 24 x 4 for 377, and on generated rates and layouts.
-- Printing the table and the sheet. The printed sheet is read back and compared with the steps, and the chosen layout's printed figures with what the model expects from that sheet.
-- That a screening's tests have the sheet's names, samples, Whens and order. The Unexplained line, and printing the worklist and the calls, are only tested too. All of these are compared with a separate model that reads the printed sheet, in every state that seven small screenings can reach, and after each result of generated ones with up to 50 samples. The built program also screens 100,003 samples alone, in nested pools and in grids, and in grids again with every test failing once.
-- That the printed worklist has every failed run, and gives the same report when it's read back, and the cause on a Stuck line. These are compared with the same model, in every state of three small screenings with up to two failed runs, in a grid of 2 x 2 with every mix of failed runs and empty rows, and in generated ones with up to 20 samples where a third of the runs fail, with and without spare material.
-- How ties are broken, and which layout is shown for a kind that misses too many.
-- Reading your files: that every row of rates reaches the choice, and that every row of results that isn't blank reaches the report and the next worklist. Both are tried with stray quotes and line breaks in a column of notes. Which bad row a refusal names is tried for every pair of ten faults.
-- Splitting up the command line, reading whole numbers and amounts, that good input is accepted, which other input is refused, and the exit codes.
+These things are only tested:
+- The formulas for expected tests, misses and false alarms are compared digit for digit with every way that a small batch can turn out, and with a separate model for batches of up to 997 samples.
+- The printed table and sheet are read back, and compared with the steps and with that model. Tests also cover how ties are broken, and which layout is shown for a kind that misses too many.
+- A model of a technician follows the printed sheet through small and generated screenings, with and without failed runs. It checks that a screening's tests are the sheet's, and every line of the worklists and reports, including Unexplained.
+- Reading the options and the files, the refusals and the exit codes are tried on good and bad input. That includes whether stray quotes can hide a row.
+- It isn't proved that the program reaches an answer, without crashing or running out of memory. It's tried on batches of up to 100,003 samples.
