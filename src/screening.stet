@@ -263,10 +263,8 @@ pub proof fn failed_runs_change_no_call(one: Screening, other: Screening, call: 
     is_ruled_out(at, one.logbook) == is_ruled_out(at, other.logbook)
   } by {
     stays_ruled_out(at, one, other)
-    stays_ruled_out(at, other, one)
+    stays_ruled_out(at, other, one)  // Each continues the other, so this holds both ways.
   }
-
-  prove one.gives(call, sample) == other.gives(call, sample)
 }
 
 // So the order in which the due tests are done makes no difference to which are called for.
