@@ -22,6 +22,12 @@ test "a file is read as a spreadsheet or a person may save it" {
     == "test,samples,result\nP1,1 2 3,\nP2,4 5,positive\nS4,4,\nS5,5,negative\n"
 }
 
+test "a column that's named twice is refused, even if the only row has just a note" {
+  expect results_in(
+    "test,samples,result, test,note\n,,,,second plate"
+  ) fails csv_lines.Fault.bad_column(csv.RecordError { line: 2, .. })
+}
+
 test "a test that isn't on the sheet is refused" {
   name = each("P3", "p1", "P1.1", "S0", "S6", "S01", "G1.R1", "")
   expect with_rows("{name},1 2 3,{each("", "negative", "failed")}") fails BadRow.not_on_sheet(_)
